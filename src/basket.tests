@@ -1,0 +1,43 @@
+test "paths make a tree, whatever the order of the rows" {
+  basket = parse("""
+    Code, Path ,2024,2025
+    bread,Food > Bread,30,28.5
+    rent,Rent,50,
+    ,,,
+    milk ,"Food>Milk, fresh",0, 4
+    """)
+  expect basket.codes == ["bread", "rent", "milk"]
+  expect basket.branches == [
+    Branch { path: ["Food"], items: [0, 2] },
+    Branch { path: ["Food", "Bread"], items: [0] },
+    Branch { path: ["Rent"], items: [1] },
+    Branch { path: ["Food", "Milk, fresh"], items: [2] },
+  ]
+  expect basket.weights.keys() == [2024, 2025]
+  expect basket.weights.values() == [[30.0, 50.0, 0.0], [28.5, 0.0, 4.0]]
+}
+
+test "a bad header is refused" {
+  expect parse("") fails Problem.bad_header
+  expect parse("code,path\na,A") fails Problem.bad_header
+  expect parse("code,path,24\na,A,1") fails Problem.bad_year("24")
+  expect parse("code,path,2024, 2024\na,A,1,1") fails csv.ParseError { kind: :duplicate_column, .. }
+}
+
+fn parse_rows(rows: Str) -> Basket { parse("code,path,2024\n{rows}") }
+
+test "a bad row is refused" {
+  expect parse_rows("") fails Problem.no_items
+  expect parse_rows(" ,A,1") fails Problem.blank_code(2)
+  expect parse_rows("a,A > > B,1") fails Problem.blank_name(2)
+  expect parse_rows("a,A") fails csv.ParseError { line: 2, kind: :wrong_cell_count }
+  weight = each("-1", "lots", "nan", "inf", "1e999")
+  expect parse_rows("a,A,{weight}") fails Problem.bad_weight(2, _)
+}
+
+test "no spending can be listed twice" {
+  expect parse_rows("a,A,1\na,B,1") fails Problem.repeated_code(3, "a")
+  expect parse_rows("a,A > B,1\nb,A>B,1") fails Problem.path_taken(3, "A > B")
+  expect parse_rows("a,A,1\nb,A > B,1") fails Problem.path_taken(3, "A")
+  expect parse_rows("b,A > B,1\na,A,1") fails Problem.path_taken(3, "A")
+}
