@@ -1,0 +1,71 @@
+// The monthly price indexes, read from a CSV file with a column for each item's code:
+//
+//     month,bread,gas
+//     2023-12,100.0,131.5
+import csv
+import time { YearMonth }
+import ./basket { Item }
+
+pub type Prices {
+  pub readonly first: YearMonth,
+  pub readonly last: YearMonth,
+  indexes: Map<YearMonth, List<F64?>>,  // by month, and then by item
+}
+
+pub type Problem =
+  | bad_header
+  | no_column(code: Text)
+  | bad_month(line: Int, cell: Text)
+  | repeated_month(line: Int, month: YearMonth)
+  | bad_index(line: Int, code: Text, cell: Text)
+  | no_months
+
+pub Problem is Shown {
+  fn text(self) -> LogLine {
+    match self {
+      :bad_header => "the header must be month and then the items' codes"
+      :no_column(code) => "there's no column for the item {code}"
+      :bad_month(line, cell) => "line {line}: {cell} isn't a month such as 2025-01"
+      :repeated_month(line, month) => "line {line}: {month} is listed twice"
+      :bad_index(line, code, cell) =>
+        "line {line}: the index {cell} for {code} isn't a number above 0"
+      :no_months => "there are no months"
+    }
+  }
+}
+
+pub fn Prices.index(self, item: Item, month: YearMonth) -> F64? { (try @indexes.get(month))[item] }
+
+// Reads the columns that `codes` name. Published tables also have columns for whole branches, so
+// other columns are ignored.
+pub fn parse(text: Str, codes: [Text]) -> Prices {
+  var rows = csv.named_reader(text, ',')
+  rows.rename_columns(name => name.trim())
+  columns = find_columns(rows.names, codes)
+
+  var indexes = Map<YearMonth, List<F64?>>()
+  while rows.next() {
+    if rows.row.all(cell => cell.is_blank()) { continue }
+    month = YearMonth.parse(rows.row[0].trim()) else fail Problem.bad_month(rows.line, rows.row[0])
+    if indexes.has(month) { fail Problem.repeated_month(rows.line, month) }
+    indexes[month] = columns.map(at => parse_index(rows.row[at], rows.names[at], rows.line))
+  }
+
+  months = indexes.keys().sorted()
+  if months.is_empty() { fail Problem.no_months }
+  Prices { first: months[0], last: months[months.size - 1], indexes }
+}
+
+fn find_columns(headings: [Text], codes: [Text]) -> List<Int> {
+  if headings.is_empty() or headings[0].lower_ascii() != "month" { fail Problem.bad_header }
+  var columns = Map<Text, Int>()
+  for at in 1..headings.size { columns[headings[at]] = at }
+  codes.map(code => columns.get(code) else fail Problem.no_column(code))
+}
+
+// A blank cell is allowed here, since an item needs no price while it's out of the basket.
+fn parse_index(cell: Str, code: Str, line: Int) -> F64? {
+  if cell.is_blank() { return none }
+  if cell.trim().to_float() is some(index) and index.is_finite() and index > 0.0 { return index }
+  fail Problem.bad_index(line, code, cell)
+}
