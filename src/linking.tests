@@ -1,0 +1,93 @@
+import ./helpers { month }
+
+fn change_of(basket_text: Str, prices_text: Str, when: Str) -> Change {
+  goods = basket.parse(basket_text)
+  twelve_month_change(goods, prices.parse(prices_text, goods.codes), month(when))
+}
+
+const two_items = "code,path,2024,2025\na,A,50,25\nb,B,50,75"
+
+// To December, A adds 10% and the level reaches 1.1. From there, A adds a quarter of 10%, and B
+// takes off three quarters of 20%. The linked index is 1.1 × 0.875, which is a fall of 3.75%.
+test "a change of weights, worked by hand" {
+  indexes = "month,a,b\n2023-12,100,100\n2024-06,100,100\n2024-12,120,100\n2025-06,132,80"
+  change = change_of(two_items, indexes, "2025-06")
+  expect change.by_item == [12_750_000_000, -16_500_000_000]
+  expect change.headline() == -3_750_000_000
+}
+
+test "new weights alone move nothing" {
+  indexes = "month,a,b\n2023-12,100,100\n2024-06,170,30\n2024-12,170,30\n2025-06,170,30"
+  expect change_of(two_items, indexes, "2025-06").by_item == [0, 0]
+}
+
+test "a December needs only its own year's weights" {
+  change = change_of(two_items, "month,a,b\n2023-12,100,50\n2024-12,104,49", "2024-12")
+  expect change.by_item == [2_000_000_000, -1_000_000_000]
+}
+
+test "an item needs prices only while it's in the basket" {
+  swapped = "code,path,2024,2025\ndvd,DVDs,1,\nstream,Streaming,,1"
+  indexes = "month,dvd,stream\n2023-12,100,\n2024-06,100,\n2024-12,50,100\n2025-06,,110"
+  expect change_of(swapped, indexes, "2025-06").by_item == [-50_000_000_000, 5_000_000_000]
+}
+
+test "missing data is named, and never filled in" {
+  indexes = "month,a,b\n2023-12,1,1\n2024-12,1,\n2025-12,1,1\n2026-12,1,1"
+  expect change_of(two_items, indexes, "2024-12") fails Problem.no_index("b", _)
+  expect change_of(two_items, indexes, "2026-12") fails Problem.no_weights(2026)
+  expect change_of("code,path,2024\na,A,0", indexes, "2024-12") fails Problem.no_weights(2024)
+}
+
+test "hyperinflation is worked out, and what can't be held is refused" {
+  start = "month,a,b\n2023-12,1,1\n2024-12,1,"
+  expect change_of(two_items, start + "2000001", "2024-12").headline()
+    == 100_000_000 * points.one_point
+  expect change_of(two_items, start + each("1e12", "1e308"), "2024-12") fails Problem.out_of_range(
+    _
+  )
+}
+
+fn first_month_of(first: Str, last: Str) -> YearMonth {
+  goods = basket.parse(two_items)
+  first_month(goods, prices.parse("month,a,b\n{first},1,1\n{last},1,1", goods.codes))
+}
+
+test "the first month needs both weights and the December before them" {
+  expect first_month_of(each("2010-01", "2023-12"), "2025-12") == month("2024-12")
+  expect first_month_of("2024-01", "2025-12") == month("2025-12")
+  expect first_month_of("2023-12", "2024-11") fails Problem.too_short
+  expect first_month_of("2025-01", "2026-12") fails Problem.too_short
+}
+
+// An item with weights for 2023 to 2025, and indexes from December 2022 to December 2025.
+data Sample { weights: [Weight; 3], indexes: [Index; 37] }
+type Weight = Int where 1 <= it <= 1000
+type Index = Int where 20 <= it <= 500
+
+// The textbook chain-linked index, `at` months after December 2022. It knows nothing of
+// contributions.
+fn linked_index(samples: [Sample], at: Int) -> F64 {
+  if at == 0 { return 1.0 }
+  year = (at - 1) / 12
+  weighted = samples.sum(s => F64(s.weights[year] * s.indexes[at]) / F64(s.indexes[year * 12]))
+  linked_index(samples, year * 12) * weighted / F64(samples.sum(s => s.weights[year]))
+}
+
+test "the headline is the linked index's twelve-month change" (samples: [Sample; 3]) {
+  var goods = "code,path,2023,2024,2025", indexes = "month,0,1,2"
+  for item, sample in samples {
+    goods.add("\n{item},{item},{sample.weights.map(weight => "{weight}").join(",")}")
+  }
+
+  months = month("2022-12").through(month("2025-12"))
+  for at, when in months {
+    indexes.add("\n{when},{samples.map(s => "{s.indexes[at]}").join(",")}")
+  }
+
+  for at in 12..months.size {
+    expected = 100.0 * (linked_index(samples, at) / linked_index(samples, at - 12) - 1.0)
+    headline = change_of(goods, indexes, "{months[at]}").headline()
+    expect (points.to_float(headline) - expected).abs() < 1e-9
+  }
+}
