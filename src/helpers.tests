@@ -1,5 +1,25 @@
 import time { YearMonth }
+import ./basket { Basket }
+import ./linking { Change }
+import ./points
+
+pub const tenth = points.one_point / 10
 
 pub fn month(text: Str) -> YearMonth {
   YearMonth.parse(text) else panic("a test names a real month")
+}
+
+// A basket with an item for each path.
+pub fn basket_of(paths: [Text]) -> Basket {
+  var text = "code,path,2024"
+  for item, path in paths { text.add("\n{item},{path},1") }
+  basket.parse(text)
+}
+
+// Changes from January 2025 on, from each item's contribution in tenths of a point.
+pub fn changes_of(tenths: [List<Int>]) -> List<Change> {
+  List.filled_by(tenths.size, at => Change {
+    month: month("2025-01").plus_months(at) else panic("a test has few months"),
+    by_item: tenths[at].map(amount => amount * tenth),
+  })
 }

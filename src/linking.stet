@@ -5,7 +5,7 @@
 // scaled by the first leg's growth. That makes the contributions add up to the linked index's
 // change. This is Ribe's method.
 import time { YearMonth }
-import ./basket { Basket }
+import ./basket { Basket, Item }
 import ./points { Nanopoints }
 import ./prices { Prices }
 
@@ -13,6 +13,18 @@ import ./prices { Prices }
 pub data Change { month: YearMonth, by_item: List<Nanopoints> }
 
 pub fn Change.headline(self) -> Nanopoints { @by_item.sum() }
+
+pub fn Change.contribution(self, items: [Item]) -> Nanopoints {
+  claim result == @exact_contribution(items)
+
+  var total = 0
+  for item in items { total += @by_item[item] }
+  total
+}
+
+pub spec fn Change.exact_contribution(self, items: [Item]) -> Int {
+  items.sum(item => @by_item.get(item) else 0)
+}
 
 pub type Problem =
   | too_short

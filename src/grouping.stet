@@ -1,0 +1,104 @@
+// Chooses the groups to display. All items start in one group, and each step takes one branch out
+// of a group and makes it a group of its own.
+import ./basket { Branch, Item }
+import ./linking { Change }
+import ./points { Nanopoints }
+
+pub type Group = List<Item>
+
+// What the choice is based on. A movement is large if it's at least `large`, up or down.
+pub data Evidence { branches: [Branch], changes: [Change], large: Nanopoints } where large > 0
+
+// In no month does a branch move far one way while the rest of its group moves far the other way.
+pub spec fn Evidence.hides_nothing(self, group: [Item]) -> Bool {
+  every branch in @branches {
+    every change in @changes {
+      not cancels(change, group, shared_items(branch, group), @large)
+    }
+  }
+}
+
+spec fn cancels(change: Change, group: [Item], part: [Item], large: Int) -> Bool {
+  inside = change.exact_contribution(part)
+  rest = change.exact_contribution(group) - inside
+  (inside >= large and rest <= -large) or (inside <= -large and rest >= large)
+}
+
+spec fn shared_items(branch: Branch, group: [Item]) -> [Item] {
+  branch.items.filter(item => group.has(item))
+}
+
+pub spec fn times_in(group: [Item], item: Item) -> Int { group.count(member => member == item) }
+
+// Splits a group until none of its pieces hides large opposite movements.
+fn Evidence.open_up(self, group: Group) -> List<Group> {
+  claim every item: Item {
+    result.sum(piece => times_in(piece, item)) == times_in(group, item)
+  }
+
+  claim every change in @changes {
+    result.sum(piece => change.exact_contribution(piece)) == change.exact_contribution(group)
+  }
+
+  claim every piece in result { @hides_nothing(piece) }
+
+  part = @most_canceled(group) else return [group]
+  (inside, rest) = @split(group, part)
+  @open_up(inside) + @open_up(rest)
+}
+
+fn Evidence.split(self, group: Group, part: Group) -> (Group, Group) {
+  claim every item: Item {
+    times_in(result.0, item) + times_in(result.1, item) == times_in(group, item)
+  }
+
+  claim every change in @changes {
+    change.exact_contribution(result.0) + change.exact_contribution(result.1)
+      == change.exact_contribution(group)
+  }
+
+  leaving = Set.of(part)
+  (group.filter(item => leaving.has(item)), group.filter(item => not leaving.has(item)))
+}
+
+// For each branch, the items of it that are in the group.
+fn Evidence.parts_of(self, group: Group) -> List<Group> {
+  claim result.size == @branches.size
+  claim every at, branch in @branches { result[at] == shared_items(branch, group) }
+
+  members = Set.of(group)
+  @branches.map(branch => branch.items.filter(item => members.has(item)))
+}
+
+// Returns the part that cancels most against the rest of the group, if that amount is large.
+fn Evidence.most_canceled(self, group: Group) -> Group? {
+  claim if result is none { @hides_nothing(group) }
+
+  parts = @parts_of(group)
+  var worst: Group? = none, most = @large - 1
+  for month, change in @changes {
+    invariant if worst is none {
+      most < @large and every seen in @changes[..month] {
+        every part in parts { not cancels(seen, group, part, @large) }
+      }
+    }
+
+    whole = change.contribution(group)
+    for at, part in parts {
+      invariant if worst is none {
+        most < @large and every seen in parts[..at] { not cancels(change, group, seen, @large) }
+      }
+
+      inside = change.contribution(part)
+      amount = canceled(inside, whole - inside)
+      if amount > most { (worst, most) = (part, amount) }
+    }
+  }
+
+  worst
+}
+
+// How much of each of two movements is lost from view when they're added.
+fn canceled(a: Nanopoints, b: Nanopoints) -> Nanopoints {
+  if (a < 0) == (b < 0) { 0 } else { min(a.abs(), b.abs()) }
+}
