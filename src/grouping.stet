@@ -30,6 +30,44 @@ spec fn shared_items(branch: Branch, group: [Item]) -> [Item] {
 
 pub spec fn times_in(group: [Item], item: Item) -> Int { group.count(member => member == item) }
 
+// Divides the items into `wanted` groups. There are more if that's needed to show large opposite
+// movements, and fewer if no group has two parts that ever move.
+pub fn Evidence.choose_groups(self, items: Group, wanted: Int) -> List<Group> {
+  claim every item: Item {
+    result.sum(group => times_in(group, item)) == times_in(items, item)
+  }
+
+  claim every change in @changes {
+    result.sum(group => change.exact_contribution(group)) == change.exact_contribution(items)
+  }
+
+  claim every group in result { @hides_nothing(group) }
+
+  var groups = @open_up(items)
+  while groups.size < wanted and @most_deserving(groups) is some((at, part)) {
+    (inside, rest) = @split(groups.remove(at), part)
+
+    // Taking a branch out changes what the others are set against, so they may cancel now.
+    groups += @open_up(inside) + @open_up(rest)
+  }
+
+  groups
+}
+
+// Nobody sees one calm bar where one branch soared and another plunged.
+pub proof fn opposites_are_apart(
+  evidence: Evidence,
+  group: [Item],
+  change: Change,
+  up: Branch,
+  down: Branch,
+) {
+  require evidence.hides_nothing(group) and evidence.changes.has(change)
+  require evidence.branches.has(up) and evidence.branches.has(down)
+  claim change.exact_contribution(shared_items(up, group)) < evidence.large
+    or change.exact_contribution(shared_items(down, group)) > -evidence.large
+}
+
 // Splits a group until none of its pieces hides large opposite movements.
 fn Evidence.open_up(self, group: Group) -> List<Group> {
   claim every item: Item {
@@ -101,4 +139,32 @@ fn Evidence.most_canceled(self, group: Group) -> Group? {
 // How much of each of two movements is lost from view when they're added.
 fn canceled(a: Nanopoints, b: Nanopoints) -> Nanopoints {
   if (a < 0) == (b < 0) { 0 } else { min(a.abs(), b.abs()) }
+}
+
+// Returns the part that most deserves its own color, and the position of its group. A split makes
+// two bands in the chart, and the best one is that whose smaller band has the most area.
+fn Evidence.most_deserving(self, groups: [Group]) -> (Int, Group)? {
+  var best: (Int, Group)? = none, most = 0.0
+  for at, group in groups {
+    wholes = @changes.map(change => change.contribution(group))
+    for part in @parts_of(group) {
+      if part.is_empty() { continue }
+      area = @smaller_band(part, wholes)
+      if area > most { (best, most) = ((at, part), area) }
+    }
+  }
+
+  best
+}
+
+// `wholes` has each month's contribution from the group that `part` is in.
+fn Evidence.smaller_band(self, part: Group, wholes: [Nanopoints]) -> F64 {
+  var part_area = 0.0, rest_area = 0.0
+  for month, change in @changes {
+    inside = change.contribution(part)
+    part_area += F64(inside.abs())
+    rest_area += F64((wholes[month] - inside).abs())
+  }
+
+  min(part_area, rest_area)
 }
