@@ -25,3 +25,17 @@ pub fn from_floats(points: [F64]) -> List<Nanopoints>? {
 }
 
 pub fn to_float(amount: Nanopoints) -> F64 { F64(amount) / F64(one_point) }
+
+// How many decimal places are printed. Three more are kept, so that float noise stays out of sight.
+pub type Decimals = Int where 0 <= it <= 6
+
+// The worth of the last printed digit.
+pub fn last_digit(decimals: Decimals) -> Nanopoints { Int(10).pow(9 - decimals) }
+
+// Writes a count of last digits, so that -5 with two decimals is -0.05.
+pub fn format(digits: Int, decimals: Decimals) -> Text {
+  if decimals == 0 { return "{digits}" }
+  sign = if digits < 0 { "-" } else { "" }
+  one = Int(10).pow(decimals)
+  "{sign}{digits.abs() / one}.{(digits.abs() % one).zero_pad(decimals)}"
+}

@@ -7,3 +7,12 @@ test "movements that can't be added up are refused, even if they cancel" {
   expect from_floats([5e9, -5e9, 5e9]) is none
   expect from_floats([F64.infinity() * 0.0]) is none
 }
+
+expect format(-5, 2) == "-0.05" and format(0, 1) == "0.0" and format(1230, 2) == "12.30"
+expect format(-7, 0) == "-7"
+
+test "printing keeps every digit" (digits: i32, decimals: Decimals) {
+  text = format(digits, decimals)
+  expect text.replace(".", "").to_int() == Int(digits)
+  expect (text.cut('.').1?.size else 0) == decimals
+}

@@ -1,0 +1,77 @@
+// All the figures that are published. The table and the chart both take theirs from here.
+import time { YearMonth }
+import ./basket { Basket, Item }
+import ./grouping { Evidence, Group, times_in }
+import ./linking { Change }
+import ./naming { Title }
+import ./points { Decimals, Nanopoints }
+import ./rounding
+
+pub data Settings { groups: Int, large: Nanopoints, decimals: Decimals } where large > 0
+
+// `titles`, and the lists in each row, are in the order of `groups`.
+pub data Breakdown { groups: List<Group>, titles: List<Title>, rows: List<Row>, decimals: Decimals }
+
+// One month. The printed figures count last digits, so 125 with two decimals is 1.25.
+pub type Row {
+  pub readonly month: YearMonth,
+  pub readonly exact: List<Nanopoints>,
+  pub readonly printed: List<Int>,
+  pub readonly printed_headline: Int,
+}
+  claim @printed.sum() == @printed_headline
+
+// The headline is never bent to fit the groups, and each group is less than a last digit off.
+spec fn Row.is_true_to(self, change: Change, groups: [Group], step: Int) -> Bool {
+  @month == change.month
+    and rounding.is_nearest(@printed_headline, change.by_item.sum(), step)
+    and @printed.size == groups.size
+    and every at, group in groups {
+      -step < change.exact_contribution(group) - @printed[at] * step < step
+    }
+}
+
+pub fn explain(basket: Basket, changes: [Change], settings: Settings) -> Breakdown {
+  require every change in changes { change.by_item.size == basket.codes.size }
+  claim every item in 0..basket.codes.size {
+    result.groups.sum(group => times_in(group, item)) == 1
+  }
+
+  claim every group in result.groups {
+    Evidence { branches: basket.branches, changes, large: settings.large }.hides_nothing(group)
+  }
+
+  claim result.decimals == settings.decimals and result.rows.size == changes.size
+  claim every at, row in result.rows {
+    row.is_true_to(changes[at], result.groups, points.last_digit(settings.decimals))
+  }
+
+  evidence = Evidence { branches: basket.branches, changes, large: settings.large }
+  items = List.filled_by(basket.codes.size, item => item)
+  var groups = evidence.choose_groups(items, settings.groups)
+
+  // The basket's order keeps relatives side by side, with the catch-all last.
+  groups.sort_by_int(group => naming.find_holder(basket, group) else basket.branches.size)
+
+  step = points.last_digit(settings.decimals)
+  Breakdown {
+    groups,
+    titles: groups.map(group => naming.title(basket, group)),
+    rows: changes.map(change => Row.new(change, groups, step)),
+    decimals: settings.decimals,
+  }
+}
+
+fn Row.new(change: Change, groups: [Group], step: Nanopoints) -> Row {
+  require step > 0
+  proved require groups.sum(group => change.exact_contribution(group)) == change.by_item.sum()
+  claim result.is_true_to(change, groups, step)
+
+  exact = groups.map(group => change.contribution(group))
+  Row {
+    month: change.month,
+    exact,
+    printed: rounding.apportion(exact, step),
+    printed_headline: rounding.nearest(change.headline(), step),
+  }
+}
