@@ -1,5 +1,6 @@
 import time { YearMonth }
 import ./basket { Basket }
+import ./breakdown { Breakdown, Settings }
 import ./linking { Change }
 import ./points
 
@@ -22,4 +23,10 @@ pub fn changes_of(tenths: [List<Int>]) -> List<Change> {
     month: month("2025-01").plus_months(at) else panic("a test has few months"),
     by_item: tenths[at].map(amount => amount * tenth),
   })
+}
+
+// A breakdown with one decimal, and a group for each item that moves.
+pub fn breakdown_of(paths: [Text], tenths: [List<Int>]) -> Breakdown {
+  settings = Settings { groups: paths.size, large: tenth, decimals: 1 }
+  breakdown.explain(basket_of(paths), changes_of(tenths), settings)
 }

@@ -5,6 +5,7 @@ import system
 import time { YearMonth }
 import ./basket { Basket }
 import ./breakdown { Breakdown, Settings }
+import ./chart
 import ./linking
 import ./points { Decimals }
 import ./prices { Prices }
@@ -14,6 +15,7 @@ import ./report
 data Options {
   basket: cli.File,        // a CSV file with the columns code, path and one for each year's weights
   prices: cli.File,        // a CSV file with the columns month and one for each code's index
+  out: cli.File?,          // save the chart in this SVG file
   from: YearMonth?,        // the first month to show, such as 2021-01
   to: YearMonth?,          // the last month to show
   groups: GroupCount = 8,  // how many groups to show, unless opposite movements need more
@@ -31,16 +33,17 @@ const default_large: Threshold = 0.3
 Options is cli.Cli {
   basket as "BASKET",
   prices as "PRICES",
+  out as "-o --out FILE",
   from as "--from MONTH",
   to as "--to MONTH",
   large as "--large POINTS"
 }
 
 // Each case holds the message for the user.
-type Failure = bad_data(Text) | read_failed(Text) | write_failed(Text)
+type Failure = bad_data(Text) | bad_file(Text) | write_failed(Text)
 
 fn read(file: cli.File) -> Text {
-  io.read_text(file.path()) catch e { fail Failure.read_failed("{e}") }
+  io.read_text(file.path()) catch e { fail Failure.bad_file("{e}") }
 }
 
 fn months_to_show(options: Options, goods: Basket, indexes: Prices) -> List<YearMonth> {
@@ -76,8 +79,20 @@ fn work_out(options: Options) -> Breakdown {
   breakdown.explain(goods, changes, settings)
 }
 
+fn save_chart(options: Options, out: Path, figures: Breakdown) {
+  for input in [options.basket.path(), options.prices.path()] {
+    is_input = io.is_same_file(out, input) catch e { fail Failure.write_failed("{e}") }
+    if is_input { fail Failure.bad_file("--out names one of the inputs") }
+  }
+
+  io.save_or_print(out, add => add(chart.svg(figures))) catch e { fail Failure.write_failed("{e}") }
+}
+
 fn run(options: Options) {
   figures = work_out(options)
+
+  // The chart comes first, so that it's saved even if the table's reader stops early.
+  if options.out is some(out) { save_chart(options, out.path(), figures) }
   io.with_stdout(add => add(report.text(figures))) catch e {
     fail Failure.write_failed("the output is incomplete: {e}")
   }
@@ -92,7 +107,7 @@ fn main() -> u8 {
   run(options) catch failure {
     return match failure {
       :bad_data(message) => report_error(1, message)
-      :read_failed(message) => report_error(2, message)
+      :bad_file(message) => report_error(2, message)
       :write_failed(message) => report_error(3, message)
     }
   }

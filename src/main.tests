@@ -1,5 +1,7 @@
 // These tests run the real main on a simulated machine.
-import server/scenarios { CommandResult, run_command, start_command, write_file }
+import server/scenarios {
+  CommandResult, check_all_or_nothing, read_file, run_command, start_command, write_file,
+}
 
 const basket_csv = """
   code,path,2024,2025
@@ -58,6 +60,30 @@ test "opposite movements get a group even if one group was asked for" with scena
     expect run_command(command) == CommandResult { stdout: expected }
     expect run_command("{command} --large 4").stdout == expected
     expect run_command("{command} --large 4.01").stdout.lines()[0] == "Month    Headline  All items"
+  })
+}
+
+test "the chart is saved, and the table is the same" with scenarios {
+  with_tool(() => {
+    expect run_command("basket prices -o chart.svg") == run_command("basket prices")
+    expect read_file("chart.svg") is some(picture) and picture.contains("Prices rose 5.06%")
+  })
+}
+
+test "the chart never replaces an input" with scenarios {
+  input = each("basket", "./prices")
+  with_tool(() => {
+    expect run_command("basket prices -o {input}")
+      == refusal("--out names one of the inputs", exit_code: 2)
+    expect read_file("basket") == basket_csv and read_file("prices") == prices_csv
+  })
+}
+
+test "a chart is saved whole or not at all" with scenarios {
+  with_tool(() => {
+    expect run_command("basket prices -o missing/chart.svg").exit_code == 3
+    write_file("chart.svg", "last month's chart")
+    check_all_or_nothing("basket prices -o chart.svg")
   })
 }
 

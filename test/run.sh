@@ -25,7 +25,8 @@ awk 'BEGIN {
   }
 }' > prices.csv
 
-"$PROGRAM" basket.csv prices.csv > table
+"$PROGRAM" basket.csv prices.csv --out chart.svg > table
+[ "$(tail -n 1 chart.svg)" = "</svg>" ]
 
 # Adds up the figures as they were printed, in whole hundredths.
 awk '/^[0-9]+-[0-9]+ / {

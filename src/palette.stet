@@ -1,0 +1,29 @@
+// A color for each group. Neighbors in the stack differ in lightness as well as in hue.
+import colors
+import ./naming { Title }
+
+const gray = "#b9bec6"
+
+const chosen: [Str; 11] = [
+  "#5aa469", "#2f6497", "#f2c14e", "#e07b39", "#a8323e", "#6fc3d0", "#8663ad", "#ee9fb5", "#7d5a44",
+  "#bcd36b", "#1f7f7a",
+]
+
+// Turning by this many degrees keeps each hue far from the ones just before it.
+const golden_angle = 137.508
+
+pub fn color(title: Title, position: Int) -> Text {
+  if title.is_catch_all { return gray }
+  if position < chosen.size { return chosen[position] }
+
+  hue = (F64(position) * golden_angle).to_radians()
+  made = colors.oklab(0.52 + 0.14 * F64(position % 3), 0.13 * hue.cos(), 0.13 * hue.sin())
+  "#{made.red().hex(2)}{made.green().hex(2)}{made.blue().hex(2)}"
+}
+
+test "even a hundred groups have different colors, and only the catch-all is gray" {
+  title = Title { name: "Food", contents: [], is_catch_all: false }
+  used = Set.of(List.filled_by(100, position => color(title, position)))
+  expect used.size == 100 and not used.has(gray)
+  expect color(Title { ..title, is_catch_all: true }, 3) == gray
+}
