@@ -12,6 +12,8 @@ pub data Settings { groups: Int, large: Nanopoints, decimals: Decimals } where l
 // `titles`, and the lists in each row, are in the order of `groups`.
 pub data Breakdown { groups: List<Group>, titles: List<Title>, rows: List<Row>, decimals: Decimals }
 
+pub fn Breakdown.last_row(self) -> read Row { @rows[@rows.size - 1] }
+
 // One month. The printed figures count last digits, so 125 with two decimals is 1.25.
 pub type Row {
   pub readonly month: YearMonth,

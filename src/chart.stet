@@ -3,12 +3,10 @@ import markup
 import time { YearMonth }
 import ./breakdown { Breakdown, Row }
 import ./frame { Frame, left, px, top }
+import ./labels { Labels }
 import ./layout
-import ./palette
+import ./palette { ink, soft_ink }
 import ./points
-
-const ink = "#1d232b"
-const soft_ink = "#5d6672"
 
 // This leaves room for the heading when there are only a few bars.
 const min_width = 720.0
@@ -17,7 +15,8 @@ pub fn svg(breakdown: Breakdown) -> Text {
   require not breakdown.rows.is_empty()
 
   plot = Frame(breakdown)
-  width = max(min_width, plot.right + 24.0).ceil()
+  labels = Labels(plot, breakdown)
+  width = max(min_width, labels.right + 24.0).ceil()
   height = plot.bottom + 48
   picture: Html = """
     <svg xmlns="http://www.w3.org/2000/svg" width="{width}" height="{height}" viewBox="0 0 {width} {height}"
@@ -29,6 +28,7 @@ pub fn svg(breakdown: Breakdown) -> Text {
     {calendar(plot, breakdown.rows)}
     {bars(plot, breakdown)}
     <path d="M{left} {px(plot.y(0))}H{px(plot.right)}" stroke="{ink}"/>
+    {labels.draw()}
     {headline(plot, breakdown.rows)}
     </svg>
     """
@@ -49,7 +49,7 @@ fn heading(breakdown: Breakdown) -> Html {
 }
 
 fn summary(breakdown: Breakdown) -> Text {
-  row = breakdown.rows[breakdown.rows.size - 1]
+  row = breakdown.last_row()
   size = points.format(row.printed_headline.abs(), breakdown.decimals)
   movement = match row.printed_headline.sign() {
     1 => "rose {size}%"

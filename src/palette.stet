@@ -2,6 +2,9 @@
 import colors
 import ./naming { Title }
 
+pub const ink = "#1d232b"
+pub const soft_ink = "#5d6672"
+
 const gray = "#b9bec6"
 
 const chosen: [Str; 11] = [
