@@ -2,7 +2,7 @@
 import markup
 import time { YearMonth }
 import ./breakdown { Breakdown, Row }
-import ./frame { Frame, left, px, top }
+import ./frame { Frame, px, top }
 import ./labels { Labels }
 import ./layout
 import ./palette { ink, soft_ink }
@@ -27,7 +27,7 @@ pub fn svg(breakdown: Breakdown) -> Text {
     {scale(plot)}
     {calendar(plot, breakdown.rows)}
     {bars(plot, breakdown)}
-    <path d="M{left} {px(plot.y(0))}H{px(plot.right)}" stroke="{ink}"/>
+    <path d="M{plot.left} {px(plot.y(0))}H{px(plot.right)}" stroke="{ink}"/>
     {labels.draw()}
     {headline(plot, breakdown.rows)}
     </svg>
@@ -67,8 +67,8 @@ fn scale(plot: Frame) -> List<Html> {
   for tick in layout.ticks(plot.low, plot.high) {
     y = plot.y_of_points(tick.value)
     marks.push("""
-      <path d="M{left} {px(y)}H{px(plot.right)}" stroke="#e6e8ec"/>
-      <text x="{left - 8.0}" y="{px(y + 4.5)}" text-anchor="end" fill="{soft_ink}">{tick.text}</text>
+      <path d="M{plot.left} {px(y)}H{px(plot.right)}" stroke="#e6e8ec"/>
+      <text x="{plot.left - 8.0}" y="{px(y + 4.5)}" text-anchor="end" fill="{soft_ink}">{tick.text}</text>
       """)
   }
 

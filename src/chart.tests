@@ -30,6 +30,11 @@ test "every bar is inside the plot" (months: [[i16; 3]; 2]) {
   }
 }
 
+test "the scale has room for the nine digits of a hyperinflation" {
+  figures = breakdown_of(["A"], [[2_500_000_000]])
+  expect svg(figures).contains(">250000000</text>") and Frame(figures).left > 9.0 * 8.0 + 8.0
+}
+
 test "the heading gives the last month's headline" {
   expect summary(breakdown_of(["A"], [[-3], [21]]))
     == "Prices rose 2.1% in the year to February 2025."

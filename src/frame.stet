@@ -3,15 +3,15 @@ import ./breakdown { Breakdown }
 import ./layout
 import ./points { Nanopoints }
 
-pub const left = 64.0
 pub const top = 124
 pub const label_gap = 22
 
 const usual_width = 880.0
 const usual_height = 480
+const digit_width = 8
 
 // `low` and `high` are the ends of the scale, in points.
-pub data Frame { month_width: F64, right: F64, bottom: Int, low: F64, high: F64 }
+pub data Frame { month_width: F64, left: F64, right: F64, bottom: Int, low: F64, high: F64 }
 
 pub fn Frame.new(breakdown: Breakdown) -> Frame {
   var low = 0.0, high = 0.0
@@ -24,21 +24,22 @@ pub fn Frame.new(breakdown: Breakdown) -> Frame {
 
   // Prices that never move still need a scale.
   margin = if low == high { 1.0 } else { (high - low) * 0.04 }
+  low -= margin
+  high += margin
+
+  // The scale's numbers get long in a hyperinflation.
+  digits =
+    layout.ticks(low, high).map(tick => tick.text.char_count()).max() else panic("0 is a tick")
+  left = F64(36 + digits * digit_width)
 
   months = F64(breakdown.rows.size)
   month_width = (usual_width / months).clamp(2.0, 64.0)
   height = max(usual_height, (breakdown.groups.size + 1) * label_gap)
-  Frame {
-    month_width,
-    right: left + months * month_width,
-    bottom: top + height,
-    low: low - margin,
-    high: high + margin,
-  }
+  Frame { month_width, left, right: left + months * month_width, bottom: top + height, low, high }
 }
 
 // The middle of a month's bar.
-pub fn Frame.x(self, month: Int) -> F64 { left + (F64(month) + 0.5) * @month_width }
+pub fn Frame.x(self, month: Int) -> F64 { @left + (F64(month) + 0.5) * @month_width }
 
 pub fn Frame.bar_width(self) -> F64 {
   if @month_width < 5.0 { @month_width } else { @month_width * 0.86 }

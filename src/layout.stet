@@ -80,7 +80,7 @@ pub fn ticks(low: F64, high: F64) -> List<Tick> {
   last = (high / step).floor().to_int() else panic("the range is a few steps from zero")
   for count in first..=last {
     value = F64(count) * step
-    marks.push(Tick { value, text: value.to_fixed(max(0, -exponent)) })
+    marks.push(Tick { value, text: value.to_fixed(max(0, -exponent)).replace("-", "−") })
   }
 
   marks
