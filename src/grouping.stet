@@ -99,13 +99,16 @@ fn Evidence.split(self, group: Group, part: Group) -> (Group, Group) {
   (group.filter(item => leaving.has(item)), group.filter(item => not leaving.has(item)))
 }
 
-// For each branch, the items of it that are in the group.
+// For each branch that has items in the group, those items.
 fn Evidence.parts_of(self, group: Group) -> List<Group> {
-  claim result.size == @branches.size
-  claim every at, branch in @branches { result[at] == shared_items(branch, group) }
+  claim every branch in @branches {
+    shared_items(branch, group).is_empty()
+      or any part in result { part == shared_items(branch, group) }
+  }
 
   members = Set.of(group)
-  @branches.map(branch => branch.items.filter(item => members.has(item)))
+  parts = @branches.map(branch => branch.items.filter(item => members.has(item)))
+  parts.filter(part => not part.is_empty())
 }
 
 // Returns the part that cancels most against the rest of the group, if that amount is large.
@@ -146,9 +149,9 @@ fn canceled(a: Nanopoints, b: Nanopoints) -> Nanopoints {
 fn Evidence.most_deserving(self, groups: [Group]) -> (Int, Group)? {
   var best: (Int, Group)? = none, most = 0.0
   for at, group in groups {
+    if group.size == 1 { continue }
     wholes = @changes.map(change => change.contribution(group))
     for part in @parts_of(group) {
-      if part.is_empty() { continue }
       area = @smaller_band(part, wholes)
       if area > most { (best, most) = ((at, part), area) }
     }
