@@ -13,3 +13,17 @@
 4. Every item belongs to exactly one displayed group.
 5. No displayed group hides large opposite movements.
 6. Bars stack above and below zero without covering each other, and no label covers another.
+
+## Other rules
+- A missing index or a year with no weights is refused if a month shown needs it. Nothing is filled in, and the latest months are never dropped in silence.
+- Rows may come in any order. Blank rows, and price columns that the basket doesn't name, are ignored.
+- The groups are the same in every month of one run, but depend on the months shown. So do their colors.
+- Small movements open a group only if a branch adds them up to a large one, or if together they offset a large one.
+- There are fewer groups than were asked for if no group has two parts that ever move.
+- Groups are listed, and stacked outward from zero, in the basket's order. "All other items" is last, and gray.
+- A name that occurs twice in the tree is shown with its whole path.
+- If two groups tie for being rounded up, the earlier one is.
+- Bars and the line are drawn from unrounded figures. The labels have the table's figures.
+- An item that costs what it did a year ago can still contribute, if its price moved in between and the weights changed.
+- A month whose items move by more than nine billion points in all is refused, since its sums couldn't be held exactly.
+- The chart is saved whole or not at all, and never over an input.
