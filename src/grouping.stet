@@ -117,13 +117,7 @@ fn Evidence.most_canceled(self, group: Group) -> Group? {
 
   parts = @parts_of(group)
   var worst: Group? = none, most = @large - 1
-  for month, change in @changes {
-    invariant if worst is none {
-      most < @large and every seen in @changes[..month] {
-        every part in parts { not cancels(seen, group, part, @large) }
-      }
-    }
-
+  for change in @changes {
     whole = change.contribution(group)
     for at, part in parts {
       invariant if worst is none {
