@@ -35,7 +35,7 @@ The **basket** has a row for each item, with its place in the tree and its weigh
     bread,Food > Bread,30,28
     gas,Housing > Energy > Gas,45,51
 
-The **prices** have a row for each month and a column for each item's code. An index may have any base. An item needs one from the December before it enters the basket until it leaves.
+The **prices** have a row for each month and a column for each item's code. An index may have any base. An item needs one from the December before it enters the basket until it leaves. The file begins like this:
 
     month,bread,gas
     2023-12,100.0,131.5
