@@ -63,6 +63,36 @@ test "opposite movements get a group even if one group was asked for" with scena
   })
 }
 
+test "by default, 0.3 points each way open a group, and a hair less doesn't" with scenarios {
+  (gas, headings) = each(("99.4", "Rent Gas"), ("99.400000002", "All items"))
+  with_tool(() => {
+    write_file("basket", "code,path,2024\nrent,Rent,1\ngas,Gas,1")
+    write_file("prices", "month,rent,gas\n2023-12,100,100\n2024-12,100.6,{gas}")
+    printed = run_command("basket prices --groups 1").stdout
+    expect printed.lines()[0].words().list().join(" ") == "Month Headline {headings}"
+  })
+}
+
+test "by default, there are eight groups" with scenarios {
+  names = List.filled_by(9, item => "i{item}")
+  with_tool(() => {
+    write_file("basket", "code,path,2024\n" + names.map(name => "{name},{name},1").join("\n"))
+    write_file(
+      "prices",
+      """
+        month,{names.join(",")}
+        2023-12,100,100,100,100,100,100,100,100,100
+        2024-12,181,172,163,154,145,136,127,118,109
+        """,
+    )
+    expect run_command("basket prices").stdout.contains("""
+      2024-12     45.00  9.00  8.00  7.00  6.00  5.00  4.00  3.00       3.00
+
+      All other items: i7; i8
+      """)
+  })
+}
+
 test "the chart is saved, and the table is the same" with scenarios {
   with_tool(() => {
     expect run_command("basket prices -o chart.svg") == run_command("basket prices")
