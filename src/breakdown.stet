@@ -23,13 +23,17 @@ pub type Row {
 }
   claim @printed.sum() == @printed_headline
 
-// The headline is never bent to fit the groups, and each group is less than a last digit off.
+// The bars are the groups' contributions and the line is the whole change. In print, the headline
+// is never bent to fit the groups, and each group is less than a last digit from its bar.
 spec fn Row.is_true_to(self, change: Change, groups: [Group], step: Int) -> Bool {
   @month == change.month
     and rounding.is_nearest(@printed_headline, change.by_item.sum(), step)
+    and @exact.sum() == change.by_item.sum()
+    and @exact.size == groups.size
     and @printed.size == groups.size
     and every at, group in groups {
-      -step < change.exact_contribution(group) - @printed[at] * step < step
+      @exact[at] == change.exact_contribution(group)
+        and -step < @exact[at] - @printed[at] * step < step
     }
 }
 

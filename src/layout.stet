@@ -19,8 +19,18 @@ pub fn stack(amounts: [Int]) -> List<Span> {
     }
   }
 
+  // There are no gaps: each piece starts where those before it on its side of zero end.
+  claim every at, span in result {
+    if amounts[at] >= 0 {
+      span.low == rises(amounts[..at])
+    } else {
+      span.high == falls(amounts[..at])
+    }
+  }
+
   var spans = List<Span>(), top = 0, bottom = 0
-  for amount in amounts {
+  for at, amount in amounts {
+    invariant top == rises(amounts[..at]) and bottom == falls(amounts[..at])
     invariant bottom <= 0 <= top and every span in spans { bottom <= span.low and span.high <= top }
 
     if amount >= 0 {
@@ -34,6 +44,9 @@ pub fn stack(amounts: [Int]) -> List<Span> {
 
   spans
 }
+
+spec fn rises(amounts: [Int]) -> Int { amounts.sum(amount => max(amount, 0)) }
+spec fn falls(amounts: [Int]) -> Int { amounts.sum(amount => min(amount, 0)) }
 
 // Moves labels from the heights that they want until they're `gap` apart, keeping their order. Each
 // ends up halfway between where pushing them all down would put it and where pushing them up would.

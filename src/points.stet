@@ -30,7 +30,11 @@ pub fn to_float(amount: Nanopoints) -> F64 { F64(amount) / F64(one_point) }
 pub type Decimals = Int where 0 <= it <= 6
 
 // The worth of the last printed digit.
-pub fn last_digit(decimals: Decimals) -> Nanopoints { Int(10).pow(9 - decimals) }
+pub fn last_digit(decimals: Decimals) -> Nanopoints {
+  claim result * Int(10).power(decimals) == one_point
+
+  Int(10).pow(9 - decimals)
+}
 
 // Writes a count of last digits, so that -5 with two decimals is -0.05.
 pub fn format(digits: Int, decimals: Decimals) -> Text {
