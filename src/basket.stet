@@ -12,10 +12,32 @@ pub type Item = Int
 // A node of the tree, with all the items at or below it. Each item is a branch too.
 pub data Branch { path: List<Text>, items: List<Item> }
 
-pub data Basket {
-  codes: List<Text>,             // by item
-  branches: List<Branch>,        // in the file's order, with parents first and without the root
-  weights: Map<Int, List<F64>>,  // by year, and then by item
+pub type Basket {
+  pub readonly codes: List<Text>,             // by item
+  pub readonly paths: List<List<Text>>,       // by item
+  pub readonly branches: List<Branch>,        // in the file's order, parents first, with no root
+  pub readonly weights: Map<Int, List<F64>>,  // by year, and then by item
+}
+  claim @paths.size == @codes.size
+  claim every branch in @branches { lists_items_below(branch.items, branch.path, @paths) }
+
+  // No branch is left out, however deep it is.
+  claim every path in @paths {
+    every depth in 1..=path.size {
+      any branch in @branches { branch.path == path[..depth] }
+    }
+  }
+
+  // No item is also a parent, so each has a branch to itself.
+  claim every item in 0..@codes.size {
+    any branch in @branches { branch.items == [item] }
+  }
+
+// Whether `items` has each item at or below `node` once, and no other.
+spec fn lists_items_below(items: [Item], node: [Text], paths: [List<Text>]) -> Bool {
+  not items.is_empty() and every item: Item {
+    items.count_of(item) == Int(0 <= item < paths.size and node.is_prefix_of(paths[item]))
+  }
 }
 
 pub type Problem =
@@ -51,12 +73,14 @@ pub fn parse(text: Str) -> Basket {
 
   var codes = Set<Text>(), tree = Tree {}, weights = Map<Int, List<F64>>()
   while rows.next() {
+    invariant tree.paths.size == codes.size
+
     if rows.row.all(cell => cell.is_blank()) { continue }
     code = rows.row[0].trim()
     if code.is_empty() { fail Problem.blank_code(rows.line) }
     if codes.has(code) { fail Problem.repeated_code(rows.line, code) }
 
-    tree.add(codes.size, parse_path(rows.row[1], rows.line), rows.line)
+    tree.add(parse_path(rows.row[1], rows.line), rows.line)
     codes.add(code)
     for column, year in years {
       weights.get_or_insert(year, []).push(parse_weight(rows.row[column + 2], rows.line))
@@ -65,22 +89,60 @@ pub fn parse(text: Str) -> Basket {
 
   if codes.is_empty() { fail Problem.no_items }
   branches = tree.items_below.map((path, items) => Branch { path, items })
-  Basket { codes: codes.keys(), branches, weights }
+  Basket { codes: codes.keys(), paths: tree.paths, branches, weights }
 }
 
-type Tree { items_below: Map<List<Text>, List<Item>> = Map(), item_paths: Set<List<Text>> = Set() }
+type Tree { paths: List<List<Text>> = [], items_below: Map<List<Text>, List<Item>> = Map() }
+  claim every node, items in @items_below {
+    not node.is_empty() and lists_items_below(items, node, @paths)
+  }
+  claim every path in @paths {
+    every depth in 1..=path.size { @items_below.has(path[..depth]) }
+  }
+  claim every item, path in @paths { @items_below.get(path) == [item] }
 
 // A row for a whole branch beside the rows for its items would count their spending twice, so no
 // path may be both an item and a parent.
-fn Tree.add(edit self, item: Item, path: List<Text>, line: Int) {
-  if @items_below.has(path) { fail Problem.path_taken(line, path.join(" > ")) }
-  for depth in 1..=path.size {
-    branch = copy path[..depth]
-    if @item_paths.has(branch) { fail Problem.path_taken(line, branch.join(" > ")) }
-    @items_below.get_or_insert(branch, []).push(item)
+fn Tree.add(edit self, path: List<Text>, line: Int) {
+  require not path.is_empty()
+  claim if succeeds { @paths == old @paths + [path] }
+  claim if fails {
+    any other in old @paths { other.is_prefix_of(path) or path.is_prefix_of(other) }
   }
 
-  @item_paths.add(path)
+  if @items_below.has(path) { fail Problem.path_taken(line, path.join(" > ")) }
+  for depth in 0..path.size {
+    invariant every above in 0..depth { not @paths.has(path[..above]) }
+
+    if @is_item(path[..depth]) { fail Problem.path_taken(line, path[..depth].join(" > ")) }
+  }
+
+  item = @paths.size
+  for depth in 0..path.size {
+    invariant every node, items in @items_below {
+      added = if node.size <= depth { @paths + [path] } else { @paths }
+      not node.is_empty() and lists_items_below(items, node, added)
+    }
+
+    invariant every node, _ in old @items_below { @items_below.has(node) }
+    invariant every above in 1..=depth { @items_below.has(path[..above]) }
+    invariant every other, other_path in @paths { @items_below.get(other_path) == [other] }
+    invariant if depth < path.size {
+      not @items_below.has(path)
+    } else {
+      @items_below.get(path) == [item]
+    }
+
+    @items_below.get_or_insert(copy path[..depth + 1], []).push(item)
+  }
+
+  @paths.push(path)
+}
+
+fn Tree.is_item(self, node: [Text]) -> Bool {
+  claim result == @paths.has(node)
+
+  @items_below.get(node) is some([item]) and @paths[item] == node
 }
 
 fn parse_year(heading: Str) -> Int {

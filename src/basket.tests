@@ -7,6 +7,7 @@ test "paths make a tree, whatever the order of the rows" {
     milk ,"Food>Milk, fresh",0, 4
     """)
   expect basket.codes == ["bread", "rent", "milk"]
+  expect basket.paths.map(path => path.join("/")) == ["Food/Bread", "Rent", "Food/Milk, fresh"]
   expect basket.branches == [
     Branch { path: ["Food"], items: [0, 2] },
     Branch { path: ["Food", "Bread"], items: [0] },
