@@ -19,7 +19,9 @@ pub type Basket {
   pub readonly weights: Map<Int, List<F64>>,  // by year, and then by item
 }
   claim @paths.size == @codes.size
-  claim every branch in @branches { lists_items_below(branch.items, branch.path, @paths) }
+  claim every branch in @branches {
+    not branch.path.is_empty() and lists_items_below(branch.items, branch.path, @paths)
+  }
 
   // No branch is left out, however deep it is.
   claim every path in @paths {

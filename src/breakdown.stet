@@ -47,6 +47,9 @@ pub fn explain(basket: Basket, changes: [Change], settings: Settings) -> Breakdo
     Evidence { branches: basket.branches, changes, large: settings.large }.hides_nothing(group)
   }
 
+  claim result.titles.size == result.groups.size
+  claim every at, title in result.titles { title.describes(basket, result.groups[at]) }
+
   claim result.decimals == settings.decimals and result.rows.size == changes.size
   claim every at, row in result.rows {
     row.is_true_to(changes[at], result.groups, points.last_digit(settings.decimals))

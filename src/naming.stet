@@ -7,37 +7,108 @@ pub data Title {
   is_catch_all: Bool,    // whether it's what is left of the whole basket
 }
 
+// A reader who knows the tree can tell from the title exactly which items are in the group.
+pub spec fn Title.describes(self, basket: Basket, group: [Item]) -> Bool {
+  if @is_catch_all {
+    return @name == "All other items" and lists(basket, @contents, group)
+  }
+
+  is_everything = every item in 0..basket.codes.size { group.has(item) }
+  (@name == "All items" and @contents.is_empty() and is_everything)
+    or any branch in basket.branches {
+      name = branch_name(basket, branch)
+      (@name == name and @contents.is_empty() and make_up(basket, [branch], group))
+        or (@name == "Rest of " + name
+          and holds(basket, branch, group)
+          and lists(basket, @contents, group))
+    }
+}
+
+spec fn lists(basket: Basket, names: [Text], group: [Item]) -> Bool {
+  any parts: List<Branch> {
+    make_up(basket, parts, group) and names.size == parts.size and every at, part in parts {
+      basket.branches.has(part) and names[at] == branch_name(basket, part)
+    }
+  }
+}
+
+// Each of the group's items is in exactly one of the parts, and no other item is in any.
+spec fn make_up(basket: Basket, parts: [Branch], group: [Item]) -> Bool {
+  every item in 0..basket.codes.size {
+    parts.count(part => part.items.has(item)) == Int(group.has(item))
+  }
+}
+
+spec fn holds(basket: Basket, branch: Branch, group: [Item]) -> Bool {
+  every item in 0..basket.codes.size {
+    if group.has(item) { branch.items.has(item) }
+  }
+}
+
 // Returns the position of the group's branch, or none if only the root holds all of it.
 pub fn find_holder(basket: Basket, group: [Item]) -> Int? {
-  members = Set.of(group)
+  claim if result is some(at) { holds(basket, basket.branches[at], group) }
+
   basket.branches.find_last_where(
-    branch => branch.items.count(item => members.has(item)) == group.size
+    branch => group.all(item => basket.paths[item].first_items(branch.path.size) == branch.path)
   )
 }
 
 pub fn title(basket: Basket, group: [Item]) -> Title {
+  claim result.describes(basket, group)
+
+  members = Set.of(group)
   at = find_holder(basket, group) else {
-    if group.size == basket.codes.size { return whole("All items") }
+    if basket.branches.all(branch => is_among(branch, members)) { return whole("All items") }
     return Title { name: "All other items", contents: contents(basket, group), is_catch_all: true }
   }
 
   name = branch_name(basket, basket.branches[at])
-  if group.size == basket.branches[at].items.size { return whole(name) }
+  if is_among(basket.branches[at], members) { return whole(name) }
   Title { name: "Rest of {name}", contents: contents(basket, group), is_catch_all: false }
 }
 
 fn whole(name: Str) -> Title { Title { name, contents: [], is_catch_all: false } }
 
+fn is_among(branch: Branch, items: Set<Item>) -> Bool { branch.items.all(item => items.has(item)) }
+
 // Names the fewest branches that make up the group.
 fn contents(basket: Basket, group: [Item]) -> List<Text> {
-  var unnamed = Set.of(group), names = List<Text>()
-  for branch in basket.branches {
-    if not branch.items.all(item => unnamed.has(item)) { continue }
-    names.push(branch_name(basket, branch))
-    for item in branch.items { _ = unnamed.swap_remove(item) }
+  claim lists(basket, result, group)
+
+  fewest_parts(basket, group).map(part => branch_name(basket, part))
+}
+
+fn fewest_parts(basket: Basket, group: [Item]) -> List<Branch> {
+  claim make_up(basket, result, group)
+  claim every part in result { basket.branches.has(part) }
+
+  var left = Set.of(group), parts = List<Branch>()
+  for at, branch in basket.branches {
+    invariant every item in 0..basket.codes.size {
+      parts.count(part => part.items.has(item)) + Int(left.has(item)) == Int(group.has(item))
+    }
+
+    invariant every item in 0..basket.codes.size {
+      every seen in basket.branches[..at] {
+        if seen.items == [item] { not left.has(item) }
+      }
+    }
+
+    if not is_among(branch, left) { continue }
+    parts.push(branch)
+    remove_all(edit left, branch.items)
   }
 
-  names
+  parts
+}
+
+fn remove_all(edit set: Set<Item>, items: [Item]) {
+  claim every item: Item {
+    set.has(item) == ((old set).has(item) and not items.has(item))
+  }
+
+  for item in items { _ = set.swap_remove(item) }
 }
 
 // A name such as "Other" may be in several places, and then it takes its whole path.
