@@ -1,4 +1,7 @@
-import ./helpers { breakdown_of }
+import ./chart_reader { Chart, Point, read_chart }
+import ./helpers { basket_of, breakdown_of, changes_of, tenth }
+import ./report
+import ./table_reader { Table, number, read_table }
 
 // Reads a number from each element that starts with `opening`.
 fn numbers(picture: Str, opening: Str, attribute: Str) -> List<F64> {
@@ -47,4 +50,107 @@ test "a name can't break the file" {
   expect picture.contains("&lt;b &amp; ")
     and not picture.contains("<b")
     and not picture.contains("\u{1}")
+}
+
+// Where a reader who goes by the scale's numbers looks for an amount.
+data Scale { zero: F64, per_point: F64 }
+
+fn Scale.y(self, amount: F64) -> F64 { @zero - amount * @per_point }
+
+// Also expects that each number stands at its own rule, and that the scale is even and runs upward.
+fn read_scale(picture: Chart) -> Scale {
+  (marks, rules) = (picture.scale_numbers(), picture.rules())
+  expect marks.size >= 3 and rules.size == marks.size + 1
+
+  last = marks.size - 1
+  per_point = (rules[0] - rules[last]) / (number(marks[last].text) - number(marks[0].text))
+  ruler = Scale { zero: rules[marks.size], per_point }
+  expect per_point > 0.0
+
+  first_bar = picture.bands()[0].pieces[0]
+  for at, mark in marks {
+    expect is_near(rules[at], ruler.y(number(mark.text))) and is_near(mark.at.y, rules[at])
+    expect 7.5 * F64(mark.text.char_count()) < mark.at.x < first_bar.left
+  }
+
+  ruler
+}
+
+fn is_at(point: Point, x: F64, y: F64) -> Bool { is_near(point.x, x) and is_near(point.y, y) }
+
+fn expect_bars(picture: Chart, printed: Table) {
+  (bands, ruler, page) = (picture.bands(), read_scale(picture), picture.size())
+  expect bands.map(band => band.name) == printed.names
+  expect bands.all(band => band.pieces.size == printed.rows.size)
+
+  for at, row in printed.rows {
+    bar = bands[0].pieces[at]
+    expect 0.0 < bar.left and bar.left + 1.0 < bar.right < page.x
+    expect at == 0 or bands[0].pieces[at - 1].right < bar.left + 0.05
+
+    var rises = 0.0, falls = 0.0
+    for group, band in bands {
+      amount = number(row.figures[group])
+      edit reached = if amount >= 0.0 { rises } else { falls }
+      (start, end) = (ruler.y(reached), ruler.y(reached + amount))
+      reached += amount
+
+      piece = band.pieces[at]
+      expect piece.left == bar.left and piece.right == bar.right
+      expect is_near(piece.top, min(start, end)) and is_near(piece.bottom, max(start, end))
+      expect 0.0 < piece.top and piece.bottom < page.y
+    }
+  }
+}
+
+fn expect_headline(picture: Chart, printed: Table) {
+  (strokes, ruler) = (picture.headline_strokes(), read_scale(picture))
+  [edge, line] = strokes else panic("the line has an edge")
+  expect edge == line and line.size == printed.rows.size
+  expect picture.dots() == [line[line.size - 1]]
+  for at, bar in picture.bands()[0].pieces {
+    expect is_at(line[at], bar.middle().x, ruler.y(number(printed.rows[at].headline)))
+  }
+}
+
+// The table must have enough decimals that its rounding can't be seen in the chart.
+fn expect_agreement(figures: Breakdown) {
+  (picture, printed) = (read_chart(svg(figures)), read_table(report.text(figures)))
+  expect_bars(picture, printed)
+  expect_headline(picture, printed)
+}
+
+const goods: List<Text> = ["Food > Bread", "Food > Milk", "Food > Tea", "Rent", "Toys & games"]
+
+fn figures_of(tenths: [List<Int>], groups: Int = 5, decimals: points.Decimals = 1) -> Breakdown {
+  settings = breakdown.Settings { groups, large: 100 * tenth, decimals }
+  breakdown.explain(basket_of(goods), changes_of(tenths), settings)
+}
+
+type Months = List<[i16; 5]> where 1 <= it.size <= 6
+type Wanted = Int where 1 <= it <= 5
+
+test "the chart shows what the table says" (months: Months, groups: Wanted) {
+  expect_agreement(figures_of(months.map(month => month.map(amount => Int(amount))), groups))
+}
+
+// Each item swings above and below zero at its own pace.
+fn swings(months: Int) -> List<List<Int>> {
+  List.filled_by(months, month => List.filled_by(5, item => (month + 3) * (item + 2) % 23 - 9))
+}
+
+// These are on both sides of each length at which the layout changes.
+test "a long chart shows what the table says" {
+  expect_agreement(figures_of(swings(each(13, 14, 29, 30, 176, 177, 220, 221, 440, 441))))
+}
+
+test "a flat, tied or hyperinflated chart shows what the table says" {
+  expect_agreement(figures_of([List.filled(5, each(0, 1, -1, 2_500_000_000))]))
+}
+
+test "rounding the table moves no bar, nor the line" {
+  rounded = read_chart(svg(figures_of(swings(4), decimals: 0)))
+  exact = read_chart(svg(figures_of(swings(4), decimals: 1)))
+  expect rounded.bands() == exact.bands()
+  expect rounded.headline_strokes() == exact.headline_strokes()
 }
