@@ -113,11 +113,54 @@ fn expect_headline(picture: Chart, printed: Table) {
   }
 }
 
+// Each group has one label, with its last figure and its band's color, that leads to its last
+// piece.
+fn expect_labels(picture: Chart, printed: Table) {
+  (bands, shown, last) = (picture.bands(), picture.labels(), printed.rows.size - 1)
+  expect shown.size == bands.size + 1
+  expect Set.of(shown.map(label => label.swatch.color)).size == shown.size
+
+  for group, band in bands {
+    [label] = shown.filter(label => label.name.text == band.name) else panic("it has one label")
+    expect as_in_table(label.figure.text) == printed.rows[last].figures[group]
+    expect label.swatch.color == band.color and label.leader.color == band.color
+
+    piece = band.pieces[last]
+    expect is_near(label.leader.start.y, piece.middle().y)
+      and label.leader.end == label.swatch.start
+    expect piece.right < label.leader.start.x < piece.right + 10.0 < label.leader.end.x
+  }
+
+  total = shown[bands.size]
+  expect total.name.text == "Headline" and total.swatch.color == picture.headline_color()
+  expect as_in_table(total.figure.text) == printed.rows[last].headline
+}
+
+// Writes a label's figure as the table would.
+fn as_in_table(figure: Str) -> Text { figure.trim_prefix("+").replace("−", "-") }
+
+// Letters are 13 pixels tall, and about 7 wide.
+fn expect_legible_labels(picture: Chart) {
+  (shown, page) = (picture.labels(), picture.size())
+  for at, label in shown {
+    (swatch, figure, name) = (label.swatch.end, label.figure, label.name)
+    expect figure.at.y == name.at.y and (name.at.y - swatch.y).abs() < 1.0
+    expect swatch.x + 7.0 * F64(figure.text.char_count()) < figure.at.x < name.at.x
+    expect name.at.x + 7.0 * F64(name.text.char_count()) < page.x and name.at.y + 13.0 < page.y
+    expect at == 0 or shown[at - 1].name.at.y + 13.0 < name.at.y
+  }
+
+  leaders = shown[..shown.size - 1].map(label => label.leader.start.y)
+  for at in 1..leaders.size { expect leaders[at - 1] <= leaders[at] }
+}
+
 // The table must have enough decimals that its rounding can't be seen in the chart.
 fn expect_agreement(figures: Breakdown) {
   (picture, printed) = (read_chart(svg(figures)), read_table(report.text(figures)))
   expect_bars(picture, printed)
   expect_headline(picture, printed)
+  expect_labels(picture, printed)
+  expect_legible_labels(picture)
 }
 
 const goods: List<Text> = ["Food > Bread", "Food > Milk", "Food > Tea", "Rent", "Toys & games"]
@@ -153,4 +196,11 @@ test "rounding the table moves no bar, nor the line" {
   exact = read_chart(svg(figures_of(swings(4), decimals: 1)))
   expect rounded.bands() == exact.bands()
   expect rounded.headline_strokes() == exact.headline_strokes()
+}
+
+test "a crowd of thin bands at the top or the bottom has a legible label for each" {
+  (count, sign) = (each(20, 21, 22, 60), each(1, -1))
+  names = List.filled_by(count, item => "An item with a name that is rather long, number {item}")
+  month = List.filled_by(count, item => sign * if item == 0 { 9000 } else { 1 })
+  expect_agreement(breakdown_of(names, List.filled(8, month)))
 }

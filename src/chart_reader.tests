@@ -42,6 +42,8 @@ pub fn Chart.headline_strokes(self) -> List<List<Point>> {
   @tagged("polyline").map(line => line.get("points").words().map(pair => point(pair, ',')))
 }
 
+pub fn Chart.headline_color(self) -> Text { @tagged("polyline")[1].get("stroke") }
+
 pub fn Chart.dots(self) -> List<Point> {
   @tagged("circle").map(dot => Point { x: dot.length("cx"), y: dot.length("cy") })
 }
@@ -63,6 +65,27 @@ pub fn Chart.rules(self) -> List<F64> {
 
     start.y
   })
+}
+
+pub data Stroke { color: Text, start: Point, end: Point }
+
+// The headline's label has the rule of the sum in place of a leader.
+pub data Label { leader: Stroke, swatch: Stroke, figure: Words, name: Words }
+
+pub fn Chart.labels(self) -> List<Label> {
+  drawn = @elements.filter(element => element.tag != "g")
+  var labels = List<Label>()
+  for at, element in drawn {
+    if element.get("class") != "figure" { continue }
+    labels.push(Label {
+      leader: drawn[at - 2].stroke(),
+      swatch: drawn[at - 1].stroke(),
+      figure: element.words(),
+      name: drawn[at + 1].words(),
+    })
+  }
+
+  labels
 }
 
 fn Chart.tagged(self, tag: Str) -> List<Element> { @elements.filter(element => element.tag == tag) }
@@ -108,6 +131,11 @@ fn Element.length(self, name: Str) -> F64 { number(@get(name)) }
 // Capitals and digits are 9 pixels tall.
 fn Element.words(self) -> Words {
   Words { text: @text, at: Point { x: @length("x"), y: @length("y") - 4.5 } }
+}
+
+fn Element.stroke(self) -> Stroke {
+  corners = @corners()
+  Stroke { color: @get("stroke"), start: corners[0], end: corners[corners.size - 1] }
 }
 
 const path_commands = ascii_set("MLHVhv")

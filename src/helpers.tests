@@ -1,3 +1,4 @@
+import csv
 import time { YearMonth }
 import ./basket { Basket }
 import ./breakdown { Breakdown, Settings }
@@ -12,8 +13,8 @@ pub fn month(text: Str) -> YearMonth {
 
 // A basket with an item for each path.
 pub fn basket_of(paths: [Text]) -> Basket {
-  var text = "code,path,2024"
-  for item, path in paths { text.add("\n{item},{path},1") }
+  var text = "code,path,2024\n"
+  for item, path in paths { csv.add_exact_row(edit text, ["{item}", path, "1"], ',') }
   basket.parse(text)
 }
 

@@ -40,6 +40,13 @@ pub fn Labels.new(plot: Frame, breakdown: Breakdown) -> Labels {
 
 // The labels are in the order of their pieces, from top to bottom, so that no two leaders cross.
 fn place(plot: Frame, breakdown: Breakdown) -> List<Label> {
+  claim result.size == breakdown.last_row().exact.size
+  claim every group in 0..result.size {
+    any label in result { label.is_for(breakdown, group) }
+  }
+
+  claim every at in 1..result.size { result[at - 1].y + label_gap <= result[at].y }
+
   row = breakdown.last_row()
   targets = layout.stack(row.exact).map(span => (plot.y(span.low) + plot.y(span.high)) / 2.0)
   order = List.filled_by(targets.size, group => group).sorted_by(group => targets[group])
@@ -56,6 +63,14 @@ fn place(plot: Frame, breakdown: Breakdown) -> List<Label> {
       y: heights[at],
     }
   })
+}
+
+spec fn Label.is_for(self, breakdown: Breakdown, group: Int) -> Bool {
+  breakdown.titles.get(group) is some(title)
+    and breakdown.rows.last() is some(row)
+    and row.printed.get(group) is some(figure)
+    and @name == title.name
+    and @figure == signed(figure, breakdown.decimals)
 }
 
 fn signed(figure: Int, decimals: Decimals) -> Text {
