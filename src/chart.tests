@@ -154,6 +154,42 @@ fn expect_legible_labels(picture: Chart) {
   for at in 1..leaders.size { expect leaders[at - 1] <= leaders[at] }
 }
 
+// New weights apply from January, so their mark is between its bar and December's.
+fn expect_new_weights(picture: Chart, printed: Table) {
+  (marks, pieces) = (picture.new_weights(), picture.bands()[0].pieces)
+  januaries = List.filled_by(pieces.size, at => at).filter(at => printed.rows[at].month.month == 1)
+  expect marks.size == januaries.size
+  for year, at in januaries {
+    end_of_december = if at == 0 { pieces[0].left - 10.0 } else { pieces[at - 1].right }
+    expect end_of_december - 0.05 < marks[year] < pieces[at].left + 0.05
+  }
+}
+
+const short_months = "Jan Feb Mar Apr May Jun Jul Aug Sep Oct Nov Dec"
+
+fn expect_months(picture: Chart, printed: Table) {
+  (months, bands) = (picture.months(), picture.bands())
+  expect months.size == if printed.rows.size < 30 { printed.rows.size } else { 0 }
+  for at, month in months {
+    expect short_months.words().get(printed.rows[at].month.month - 1) == month.text
+    expect is_near(month.at.x, bands[0].pieces[at].middle().x)
+    expect bands.all(band => band.pieces[at].bottom < month.at.y)
+    expect picture.years().all(year => month.at.y + 13.0 < year.at.y)
+  }
+}
+
+// A year's name starts at its first bar, and is 30 pixels wide.
+fn expect_years(picture: Chart, printed: Table) {
+  (years, bands) = (picture.years(), picture.bands())
+  expect not years.is_empty()
+  for at, year in years {
+    first = printed.rows.find_where(row => "{row.month.year}" == year.text) else panic("it's shown")
+    expect 0.0 < year.at.x - bands[0].pieces[first].left < 10.0
+    expect bands.all(band => band.pieces[first].bottom < year.at.y < picture.size().y)
+    expect at == 0 or years[at - 1].at.x + 30.0 < year.at.x
+  }
+}
+
 // The table must have enough decimals that its rounding can't be seen in the chart.
 fn expect_agreement(figures: Breakdown) {
   (picture, printed) = (read_chart(svg(figures)), read_table(report.text(figures)))
@@ -161,6 +197,9 @@ fn expect_agreement(figures: Breakdown) {
   expect_headline(picture, printed)
   expect_labels(picture, printed)
   expect_legible_labels(picture)
+  expect_new_weights(picture, printed)
+  expect_months(picture, printed)
+  expect_years(picture, printed)
 }
 
 const goods: List<Text> = ["Food > Bread", "Food > Milk", "Food > Tea", "Rent", "Toys & games"]
@@ -203,4 +242,21 @@ test "a crowd of thin bands at the top or the bottom has a legible label for eac
   names = List.filled_by(count, item => "An item with a name that is rather long, number {item}")
   month = List.filled_by(count, item => sign * if item == 0 { 9000 } else { 1 })
   expect_agreement(breakdown_of(names, List.filled(8, month)))
+}
+
+fn years_named(first: Str, months: Int) -> Text {
+  settings = breakdown.Settings { groups: 2, large: 100 * tenth, decimals: 1 }
+  figures = breakdown.explain(basket_of(goods), changes_of(swings(months), first), settings)
+  expect_agreement(figures)
+  read_chart(svg(figures)).years().map(year => year.text).join(" ")
+}
+
+test "the calendar is right whichever month comes first" {
+  expect years_named("2024-{each(1..=12).zero_pad(2)}", 13) == "2024 2025"
+}
+
+test "years are named wherever there's room" {
+  expect years_named("2024-11", 40) == "2024 2025 2026 2027 2028"
+  expect years_named("2024-12", 40) == "2025 2026 2027 2028"
+  expect years_named("1999-12", 300) == "2000 2005 2010 2015 2020"
 }

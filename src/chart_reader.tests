@@ -67,6 +67,26 @@ pub fn Chart.rules(self) -> List<F64> {
   })
 }
 
+// Where the dashed lines that cross the zero line are. The legend calls them "New weights".
+pub fn Chart.new_weights(self) -> List<F64> {
+  zero = @rules().last() else panic("there's a zero line")
+  dashed = @tagged("path").filter(path => path.get("stroke-dasharray") != "")
+  dashed
+    .map(path => path.stroke())
+    .filter(line => line.start.x == line.end.x and line.start.y < zero < line.end.y)
+    .map(line => line.start.x)
+}
+
+pub fn Chart.months(self) -> List<Words> {
+  @tagged("text").filter(text => text.get("text-anchor") == "middle").map(text => text.words())
+}
+
+pub fn Chart.years(self) -> List<Words> {
+  @tagged("text")
+    .filter(text => text.get("text-anchor") == "" and text.text.to_int() is not none)
+    .map(text => text.words())
+}
+
 pub data Stroke { color: Text, start: Point, end: Point }
 
 // The headline's label has the rule of the sum in place of a leader.

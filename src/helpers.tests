@@ -18,10 +18,10 @@ pub fn basket_of(paths: [Text]) -> Basket {
   basket.parse(text)
 }
 
-// Changes from January 2025 on, from each item's contribution in tenths of a point.
-pub fn changes_of(tenths: [List<Int>]) -> List<Change> {
+// Each month's change, from each item's contribution in tenths of a point.
+pub fn changes_of(tenths: [List<Int>], first: Str = "2025-01") -> List<Change> {
   List.filled_by(tenths.size, at => Change {
-    month: month("2025-01").plus_months(at) else panic("a test has few months"),
+    month: month(first).plus_months(at) else panic("a test has few months"),
     by_item: tenths[at].map(amount => amount * tenth),
   })
 }
