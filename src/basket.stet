@@ -152,9 +152,11 @@ fn parse_year(heading: Str) -> Int {
   fail Problem.bad_year(heading)
 }
 
+// The table and the chart show any run of spaces or line breaks as one space, so names that differ
+// only in those must be one name.
 fn parse_path(cell: Str, line: Int) -> List<Text> {
   var path = List<Text>()
-  for name in cell.split('>') { path.push(unicode.trim(name)) }
+  for name in cell.split('>') { path.push(unicode.trim(name).words().list().join(" ")) }
   if path.any(name => name.is_empty()) { fail Problem.blank_name(line) }
   path
 }

@@ -42,3 +42,9 @@ test "no spending can be listed twice" {
   expect parse_rows("a,A,1\nb,A > B,1") fails Problem.path_taken(3, "A")
   expect parse_rows("b,A > B,1\na,A,1") fails Problem.path_taken(3, "A")
 }
+
+test "names that differ only in their spacing are one name" {
+  basket = parse_rows("a,Home  energy > Gas,1\nb,\"Home\nenergy > Oil\",1")
+  expect basket.branches[0] == Branch { path: ["Home energy"], items: [0, 1] }
+  expect parse_rows("a,A B,1\nb,A\tB,1") fails Problem.path_taken(3, "A B")
+}

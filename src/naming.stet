@@ -115,5 +115,14 @@ fn remove_all(edit set: Set<Item>, items: [Item]) {
 fn branch_name(basket: Basket, branch: Branch) -> Text {
   name = branch.path[branch.path.size - 1]
   is_shared = basket.branches.count(other => other.path.last() == name) > 1
-  if is_shared { branch.path.join(" > ") } else { name }
+  shown = if is_shared { branch.path.join(" > ") } else { name }
+  if could_mislead(shown) { `"` + shown.replace(`"`, `""`) + `"` } else { shown }
+}
+
+// Whether a name could pass for one that we make up, for two in a list, or for one in quotes.
+fn could_mislead(name: Str) -> Bool {
+  name is "All items" | "All other items" | "Headline"
+    or name.starts_with("Rest of ")
+    or name.has(';')
+    or name.starts_with(`"`)
 }

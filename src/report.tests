@@ -34,12 +34,32 @@ fn below(node: Node, goods: [Good]) -> List<Good> {
 
 fn movement(goods: [Good], month: Int) -> Int { goods.sum(good => Int(good.tenths[month])) }
 
-// A name is a whole path, or else the end of just one.
-fn node_named(name: Str, goods: [Good]) -> Node {
+// A name is a whole path, or else the end of just one. It may be in quotes.
+fn node_named(shown: Str, goods: [Good]) -> Node {
+  name = if shown.starts_with("\"") {
+    shown[1..shown.size - 1].replace(`""`, `"`)
+  } else {
+    "{shown}"
+  }
+
   nodes = nodes_of(goods)
   if nodes.first_where(node => node.join(" > ") == name) is some(node) { return node }
   [only] = nodes.filter(node => node.last() == name) else panic("a name means one branch")
   only
+}
+
+// Splits a line of the key at each semicolon that isn't in a quoted name.
+fn names_in(contents: Str) -> List<Text> {
+  var names = List<Text>()
+  for part in contents.split_text("; ") {
+    if names.last() is some(name) and name.starts_with(`"`) and name.count(`"`) % 2 == 1 {
+      names[names.size - 1].add("; {part}")
+    } else {
+      names.push(part)
+    }
+  }
+
+  names
 }
 
 // `holder` is the branch that it's named after, or empty for the root.
@@ -51,7 +71,7 @@ fn read_column(printed: Table, name: Str, goods: [Good]) -> Column {
     return Column { holder, goods: below(holder, goods) }
   }
 
-  listed = contents.split_text("; ").list().flat_map(part => below(node_named(part, goods), goods))
+  listed = names_in(contents).flat_map(part => below(node_named(part, goods), goods))
   if name == "All other items" { return Column { holder: [], goods: listed } }
   holder = node_named(name.strip_prefix("Rest of ") else panic("only leftovers are listed"), goods)
   expect below(holder, listed) == listed and listed.size < below(holder, goods).size
@@ -101,17 +121,29 @@ fn could_be_split_off(node: Node, group: [Good]) -> Bool {
 }
 
 // Each step hangs an item `depth` levels down an earlier item's path, under up to three new names.
-// There are few names, so that they recur.
 data Step { beside: u8, depth: u8, names: Names, tenths: [Tenths; 2] }
-type Name = food | home | gas | rent | other
 type Names = List<Name> where 1 <= it.size <= 3
 type Steps = List<Step> where 1 <= it.size <= 16
 type Wanted = Int where 1 <= it <= 6
 
+// There are few names, so that they recur. The later ones could pass for something else.
+table Name   | text: Text {
+  food       | "Food"
+  home       | "Home"
+  gas        | "Gas"
+  rent       | "Rent"
+  other      | "Other"
+  everything | "All items"
+  catch_all  | "All other items"
+  leftover   | "Rest of Food"
+  two_names  | "Gas; Rent"
+  quoted     | `"All items"`
+}
+
 fn goods_of(steps: [Step]) -> List<Good> {
   var goods = List<Good>()
   for step in steps {
-    var path = step.names.map(name => "{name.name}")
+    var path = step.names.map(name => name.text)
     if not goods.is_empty() {
       neighbor = goods[Int(step.beside) % goods.size].path
       path = neighbor[..Int(step.depth) % neighbor.size] + path
@@ -144,4 +176,29 @@ test "without opposite movements, there are no more groups than were asked for" 
 ) {
   rising = goods_of(steps).map(good => Good { ..good, tenths: [good.tenths[0].abs(), 0] })
   expect table_of(rising, wanted).names.size <= wanted
+}
+
+// The first item rises most, and gets a column beside the one for the others.
+fn two_columns(paths: [Text]) -> Table {
+  goods = List.filled_by(paths.size, at => Good {
+    path: paths[at].split_text(" > ").map(name => "{name}"),
+    tenths: [if at == 0 { 9 } else { 1 }, 0],
+  })
+
+  expect_true_table(goods, 2)
+  table_of(goods, 2)
+}
+
+test "a branch can't pass for a group that the program named" {
+  expect two_columns(["All other items", "A", "B"]).names
+    == [`"All other items"`, "All other items"]
+  expect two_columns(["All items", "A"]).names == [`"All items"`, "A"]
+  expect two_columns(["Headline", "A"]).names == [`"Headline"`, "A"]
+  expect two_columns(["Food > Rest of Food", "Food > A", "Food > B"]).names
+    == ["Rest of Food", `"Rest of Food"`]
+}
+
+test "one name under the table can't pass for two" {
+  expect two_columns(["Gas", "Gas; Rent", "Rent", `27" screens`]).key.values()
+    == [`"Gas; Rent"; Rent; 27" screens`]
 }
