@@ -3,8 +3,8 @@
 //     code,path,2024,2025
 //     bread,Food > Bread,30,28
 //     gas,Housing > Energy > Gas,45,51
-import csv
 import unicode
+import ./sheet { Sheet }
 
 // An item's position in the basket file.
 pub type Item = Int
@@ -68,24 +68,24 @@ pub Problem is Shown {
 }
 
 pub fn parse(text: Str) -> Basket {
-  var rows = csv.named_reader(text, ',')
-  rows.rename_columns(name => name.trim().lower_ascii())
-  ["code", "path", _, ..] = rows.names else fail Problem.bad_header
-  years = rows.names[2..].map(heading => parse_year(heading))
+  var rows = Sheet(text)
+  headings = rows.headings.map(heading => heading.lower_ascii())
+  ["code", "path", _, ..] = headings else fail Problem.bad_header
+  years = headings[2..].map(heading => parse_year(heading))
+  if Set.of(years).size < years.size { fail rows.error(:duplicate_column) }
 
   var codes = Set<Text>(), tree = Tree {}, weights = Map<Int, List<F64>>()
   while rows.next() {
     invariant tree.paths.size == codes.size
 
-    if rows.row.all(cell => cell.is_blank()) { continue }
-    code = rows.row[0].trim()
-    if code.is_empty() { fail Problem.blank_code(rows.line) }
-    if codes.has(code) { fail Problem.repeated_code(rows.line, code) }
+    code = rows.cell(0).trim()
+    if code.is_empty() { fail Problem.blank_code(rows.line()) }
+    if codes.has(code) { fail Problem.repeated_code(rows.line(), code) }
 
-    tree.add(parse_path(rows.row[1], rows.line), rows.line)
+    tree.add(parse_path(rows.cell(1), rows.line()), rows.line())
     codes.add(code)
     for column, year in years {
-      weights.get_or_insert(year, []).push(parse_weight(rows.row[column + 2], rows.line))
+      weights.get_or_insert(year, []).push(parse_weight(rows.cell(column + 2), rows.line()))
     }
   }
 

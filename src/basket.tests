@@ -1,3 +1,5 @@
+import csv
+
 test "paths make a tree, whatever the order of the rows" {
   basket = parse("""
     Code, Path ,2024,2025
@@ -47,4 +49,10 @@ test "names that differ only in their spacing are one name" {
   basket = parse_rows("a,Home  energy > Gas,1\nb,\"Home\nenergy > Oil\",1")
   expect basket.branches[0] == Branch { path: ["Home energy"], items: [0, 1] }
   expect parse_rows("a,A B,1\nb,A\tB,1") fails Problem.path_taken(3, "A B")
+}
+
+test "a blank row of any length is ignored anywhere, but counts as a line" {
+  blank = each("", " ", ",", " , , ", ",,,,,")
+  expect parse("{blank}\ncode,path,2024\na,A,1\n{blank}\nb,B,1\n{blank}\n").codes == ["a", "b"]
+  expect parse_rows("{blank}\n,A,1") fails Problem.blank_code(3)
 }

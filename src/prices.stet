@@ -2,9 +2,9 @@
 //
 //     month,bread,gas
 //     2023-12,100.0,131.5
-import csv
 import time { YearMonth }
 import ./basket { Item }
+import ./sheet { Sheet }
 
 pub type Prices {
   pub readonly first: YearMonth,
@@ -39,16 +39,15 @@ pub fn Prices.index(self, item: Item, month: YearMonth) -> F64? { (try @indexes.
 // Reads the columns that `codes` name. Published tables also have columns for whole branches, so
 // other columns are ignored.
 pub fn parse(text: Str, codes: [Text]) -> Prices {
-  var rows = csv.named_reader(text, ',')
-  rows.rename_columns(name => name.trim())
-  columns = find_columns(rows.names, codes)
+  var rows = Sheet(text)
+  columns = find_columns(rows, codes)
 
   var indexes = Map<YearMonth, List<F64?>>()
   while rows.next() {
-    if rows.row.all(cell => cell.is_blank()) { continue }
-    month = YearMonth.parse(rows.row[0].trim()) else fail Problem.bad_month(rows.line, rows.row[0])
-    if indexes.has(month) { fail Problem.repeated_month(rows.line, month) }
-    indexes[month] = columns.map(at => parse_index(rows.row[at], rows.names[at], rows.line))
+    month =
+      YearMonth.parse(rows.cell(0).trim()) else fail Problem.bad_month(rows.line(), rows.cell(0))
+    if indexes.has(month) { fail Problem.repeated_month(rows.line(), month) }
+    indexes[month] = columns.map(at => parse_index(rows.cell(at), rows.headings[at], rows.line()))
   }
 
   months = indexes.keys().sorted()
@@ -56,10 +55,15 @@ pub fn parse(text: Str, codes: [Text]) -> Prices {
   Prices { first: months[0], last: months[months.size - 1], indexes }
 }
 
-fn find_columns(headings: [Text], codes: [Text]) -> List<Int> {
+fn find_columns(rows: Sheet, codes: [Text]) -> List<Int> {
+  headings = rows.headings
   if headings.is_empty() or headings[0].lower_ascii() != "month" { fail Problem.bad_header }
   var columns = Map<Text, Int>()
-  for at in 1..headings.size { columns[headings[at]] = at }
+  for at in 1..headings.size {
+    if columns.has(headings[at]) and codes.has(headings[at]) { fail rows.error(:duplicate_column) }
+    columns[headings[at]] = at
+  }
+
   codes.map(code => columns.get(code) else fail Problem.no_column(code))
 }
 

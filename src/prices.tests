@@ -1,3 +1,4 @@
+import csv
 import ./helpers { month }
 
 const codes: List<Text> = ["a", "b"]
@@ -23,4 +24,21 @@ test "a bad file is refused" {
 test "an index must be a number above zero" {
   index = each("0", "-1", "n/a", "nan", "inf", "1e999")
   expect parse("month,a,b\n2024-01,1,{index}", codes) fails Problem.bad_index(2, "b", _)
+}
+
+test "a blank row of any length is ignored anywhere, but any other needs a cell in each column" {
+  blank = each("", " ", ",", " , , ", ",,,,,")
+  expect parse("{blank}\nmonth,a,b\n{blank}\n2024-01,1,2\n{blank}", codes).last == month("2024-01")
+  expect parse("month,a,b\n{blank}\n2024-01,{each("1", "1,2,3")}", codes) fails csv.ParseError {
+    line: 3,
+    kind: :wrong_cell_count,
+  }
+}
+
+test "a heading may be repeated, unless it's an item's" {
+  expect parse("month,a,flag,b,flag\n2024-01,1,p,2,p", codes).index(1, month("2024-01")) == 2.0
+  expect parse("month,a,b, a\n2024-01,1,2,3", codes) fails csv.ParseError {
+    line: 1,
+    kind: :duplicate_column,
+  }
 }
