@@ -39,6 +39,16 @@ test "missing data is named, and never filled in" {
   expect change_of("code,path,2024\na,A,0", indexes, "2024-12") fails Problem.no_weights(2024)
 }
 
+test "each of the four indexes that a month needs is missed, even with its neighbors there" {
+  missing = month(each("2023-12", "2024-06", "2024-12", "2025-06"))
+  rows = month("2023-11")
+    .through(month("2025-07"))
+    .map(when => "{when},1,{if when == missing { "" } else { "1" }}")
+  indexes = "month,a,b\n" + rows.join("\n")
+  message = ("{change_of(two_items, indexes, "2025-06").headline()}") catch e { "{e}" }
+  expect message == "the prices have no index for b in {missing}"
+}
+
 test "hyperinflation is worked out, and what can't be held is refused" {
   start = "month,a,b\n2023-12,1,1\n2024-12,1,"
   expect change_of(two_items, start + "2000001", "2024-12").headline()
@@ -74,7 +84,8 @@ fn linked_index(samples: [Sample], at: Int) -> F64 {
   linked_index(samples, year * 12) * weighted / F64(samples.sum(s => s.weights[year]))
 }
 
-test "the headline is the linked index's twelve-month change" (samples: [Sample; 3]) {
+// The changes from December 2023 on.
+fn changes_from(samples: [Sample]) -> List<Change> {
   var goods = "code,path,2023,2024,2025", indexes = "month,0,1,2"
   for item, sample in samples {
     goods.add("\n{item},{item},{sample.weights.map(weight => "{weight}").join(",")}")
@@ -85,9 +96,46 @@ test "the headline is the linked index's twelve-month change" (samples: [Sample;
     indexes.add("\n{when},{samples.map(s => "{s.indexes[at]}").join(",")}")
   }
 
-  for at in 12..months.size {
-    expected = 100.0 * (linked_index(samples, at) / linked_index(samples, at - 12) - 1.0)
-    headline = change_of(goods, indexes, "{months[at]}").headline()
-    expect (points.to_float(headline) - expected).abs() < 1e-9
+  months[12..].map(when => change_of(goods, indexes, "{when}"))
+}
+
+test "the headline is the linked index's twelve-month change" (samples: [Sample; 3]) {
+  for at, change in changes_from(samples) {
+    expected = 100.0 * (linked_index(samples, at + 12) / linked_index(samples, at) - 1.0)
+    expect (points.to_float(change.headline()) - expected).abs() < 1e-9
+  }
+}
+
+// What one item adds to the linked index in the month after `at`. This knows nothing of legs.
+fn monthly_push(samples: [Sample], item: Int, at: Int) -> F64 {
+  (sample, year) = (samples[item], at / 12)
+  share = F64(sample.weights[year]) / F64(samples.sum(s => s.weights[year]))
+  rise = F64(sample.indexes[at + 1] - sample.indexes[at]) / F64(sample.indexes[year * 12])
+  linked_index(samples, year * 12) * share * rise
+}
+
+// A contribution is the difference of two totals that are each rounded to a billionth.
+test "an item contributes what it added to the index, month by month" (samples: [Sample; 3]) {
+  for at, change in changes_from(samples) {
+    for item, contribution in change.by_item {
+      added = List.filled_by(12, passed => monthly_push(samples, item, at + passed)).sum()
+      expected = 100.0 * added / linked_index(samples, at)
+      expect (points.to_float(contribution) - expected).abs() < 1.5e-9
+    }
+  }
+}
+
+test "no weights can blame an item whose price stands still" (samples: [Sample; 3], choice: u8) {
+  item = Int(choice) % 3
+  var still = samples
+  still[item].indexes = [samples[item].indexes[0]; 37]
+  expect changes_from(still).all(change => change.by_item[item] == 0)
+}
+
+test "no weights can move the headline if all prices move alike" (samples: [Sample; 3]) {
+  indexes = samples[0].indexes
+  for at, change in changes_from(samples.map(sample => Sample { ..sample, indexes })) {
+    expected = 100.0 * (F64(indexes[at + 12]) / F64(indexes[at]) - 1.0)
+    expect (points.to_float(change.headline()) - expected).abs() < 1e-9
   }
 }
