@@ -2,6 +2,9 @@
 import server/scenarios {
   CommandResult, check_all_or_nothing, read_file, run_command, start_command, write_file,
 }
+import ./chart_reader { read_chart }
+import ./helpers { month }
+import ./table_reader { last_digits, number, read_table }
 
 const basket_csv = """
   code,path,2024,2025
@@ -97,6 +100,42 @@ test "the chart is saved, and the table is the same" with scenarios {
   with_tool(() => {
     expect run_command("basket prices -o chart.svg") == run_command("basket prices")
     expect read_file("chart.svg") is some(picture) and picture.contains("Prices rose 5.06%")
+  })
+}
+
+const example_basket: [u8] = embed "../example/basket.csv"
+const example_prices: [u8] = embed "../example/prices.csv"
+
+test "seven years add up as printed, and the saved chart has the same figures" with scenarios {
+  (decimals, groups) = each((0, 25), (1, 1), (2, 8), (6, 12))
+  with_tool(() => {
+    write_file("basket", example_basket)
+    write_file("prices", example_prices)
+    outcome = run_command("basket prices --decimals {decimals} --groups {groups} -o chart.svg")
+    printed = read_table(outcome.stdout)
+    expect printed.rows.map(row => row.month) == month("2019-12").through(month("2026-11"))
+    for row in printed.rows {
+      expect row.figures.sum(figure => last_digits(figure, decimals))
+        == last_digits(row.headline, decimals)
+    }
+
+    picture = read_chart(read_file("chart.svg") else panic("it was saved"))
+    expect picture.bands().all(band => band.pieces.size == printed.rows.size)
+
+    last = printed.rows[printed.rows.size - 1]
+    var expected = Map<Text, F64>()
+    expected["Headline"] = number(last.headline)
+    for group, name in printed.names { expected[name] = number(last.figures[group]) }
+    expect Map.of(picture.labels(), label => (label.name.text, number(label.figure.text)))
+      == expected
+  })
+}
+
+test "--from and --to choose the months, and leave their figures alone" with scenarios {
+  with_tool(() => {
+    rows = read_table(run_command("basket prices").stdout).rows
+    expect read_table(run_command("basket prices --from 2025-01").stdout).rows == [rows[1]]
+    expect read_table(run_command("basket prices --to 2024-12").stdout).rows == [rows[0]]
   })
 }
 

@@ -1,7 +1,7 @@
 // These tests draw trees of many shapes, and judge the table as a reader would: by its names, the
 // lines under it and the items' paths.
 import ./helpers { basket_of, changes_of, tenth }
-import ./table_reader { Table, read_table }
+import ./table_reader { Table, last_digits, read_table }
 
 type Node = List<Text>
 type Tenths = Int where -9 <= it <= 9
@@ -86,9 +86,9 @@ fn expect_true_table(goods: [Good], wanted: Int) {
   }
 
   for month, row in printed.rows {
-    expect row.figures.map(figure => in_tenths(figure))
+    expect row.figures.map(figure => last_digits(figure, 1))
       == columns.map(column => movement(column.goods, month))
-    expect in_tenths(row.headline) == movement(goods, month)
+    expect last_digits(row.headline, 1) == movement(goods, month)
   }
 
   nodes = nodes_of(goods)
@@ -100,8 +100,6 @@ fn expect_true_table(goods: [Good], wanted: Int) {
     }
   }
 }
-
-fn in_tenths(figure: Str) -> Int { figure.replace(".", "").to_int() else panic("it's a figure") }
 
 // For each month, how much the node's part of the group moves, and how much the rest does.
 fn sides(node: Node, group: [Good]) -> List<(Int, Int)> {

@@ -52,3 +52,9 @@ fn read_row(line: Str) -> TableRow {
 pub fn number(text: Str) -> F64 {
   text.replace("−", "-").to_float() else panic("it's a number")
 }
+
+// Reads a figure exactly, so that 1.25 is 125.
+pub fn last_digits(figure: Str, decimals: Int) -> Int {
+  expect (figure.cut('.').1?.size else 0) == decimals
+  figure.replace(".", "").to_int() else panic("it's a number")
+}

@@ -37,3 +37,15 @@ awk '/^[0-9]+-[0-9]+ / {
   if (sum != $2 + 0) { print "this row does not add up: " $0; exit 1 }
 }
 END { if (rows != 589) { print "checked " rows " rows of 589"; exit 1 } }' table
+
+# An input is refused as the output under any other name too.
+ln -s basket.csv symbolic.svg
+ln prices.csv hard.svg
+before=$(cksum basket.csv prices.csv)
+for link in symbolic.svg hard.svg; do
+  status=0
+  "$PROGRAM" basket.csv prices.csv --out $link 2> message || status=$?
+  [ $status = 2 ]
+  [ "$(cat message)" = "inflation: --out names one of the inputs" ]
+done
+[ "$(cksum basket.csv prices.csv)" = "$before" ]
