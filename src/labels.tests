@@ -13,6 +13,8 @@ test "labels give the last month's figures, in the order of its bar" {
   expect labels.headline == "+1.5"
 }
 
+test "a figure of zero has no sign" { expect signed(0, 1) == "0.0" }
+
 test "the plot grows to hold a crowd of labels" {
   labels = labels_of(List.filled_by(60, item => if item == 0 { 9000 } else { 1 }))
   expect labels.labels.size == 60 and labels.labels[59].y < labels.plot.bottom

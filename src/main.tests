@@ -131,6 +131,20 @@ test "seven years add up as printed, and the saved chart has the same figures" w
   })
 }
 
+const reference_chart: [u8] = embed "../example/two_months.svg"
+
+// This covers what reading a chart's figures back doesn't: its legend, fills and order of drawing.
+// After a change of style, save the chart again with these options, and look at it.
+test "the README's example is drawn as it was when it was last looked at" with scenarios {
+  options = "--from 2023-12 --to 2024-01 --groups 4 --decimals 1"
+  with_tool(() => {
+    write_file("basket", example_basket)
+    write_file("prices", example_prices)
+    expect run_command("basket prices {options} -o chart.svg").exit_code == 0
+    expect read_file("chart.svg") == reference_chart.utf8_lossy()
+  })
+}
+
 test "--from and --to choose the months, and leave their figures alone" with scenarios {
   with_tool(() => {
     rows = read_table(run_command("basket prices").stdout).rows
