@@ -5,14 +5,16 @@
 - **At which prices are the weights measured?** We take a year's weights to be spending at the prices of the December before it, and don't update them from an earlier survey year.
 - **Does an item's index run on from year to year?** We assume so. One that restarts at 100 every December has to be chained first.
 - **How large is a "large" opposite movement?** We chose 0.3 percentage points each way, in any one charted month. The user can change it.
+- **Should many small opposite movements open a group?** We say no, unless the tree gathers them. Ten items at +0.2 and ten at -0.2, all directly under one branch, can stay one group that shows 0.
 
 ## Rules that must always hold
 1. In every month, the printed contributions add up exactly to the printed headline, even across a change of weights.
 2. The headline is the twelve-month change of the linked index, however the items are grouped. New weights alone never move it.
 3. Rounding never moves a contribution by a whole last digit, turns its sign, or blames a group that contributed nothing.
-4. Every item belongs to exactly one displayed group.
+4. Every item belongs to exactly one displayed group, and a reader can tell which from the names and the lines under the table.
 5. No displayed group hides large opposite movements.
 6. Bars stack above and below zero without covering each other, and no label covers another.
+7. The chart shows the same groups, months and amounts as the table, and each label has its band's color.
 
 ## Other rules
 - A missing index or a year with no weights is refused if a month shown needs it. Nothing is filled in, and the latest months are never dropped in silence.
