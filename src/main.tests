@@ -96,6 +96,23 @@ test "by default, there are eight groups" with scenarios {
   })
 }
 
+test "a branch is still one branch if a row spells it with a no-break space" with scenarios {
+  with_tool(() => {
+    plain = basket_csv.replace("Food", "Fresh food")
+    write_file("basket", plain)
+    expected = run_command("basket prices --groups 3")
+    write_file("basket", plain.replace("Fresh food > Milk", "Fresh\u{a0}food > Milk"))
+    expect run_command("basket prices --groups 3") == expected
+  })
+}
+
+test "a branch's own row is refused even if its name ends in a zero-width space" with scenarios {
+  with_tool(() => {
+    write_file("basket", basket_csv.replace("Food > Bread", "Food\u{200b}"))
+    expect run_command("basket prices").exit_code == 1
+  })
+}
+
 test "the chart is saved, and the table is the same" with scenarios {
   with_tool(() => {
     expect run_command("basket prices -o chart.svg") == run_command("basket prices")
