@@ -1,4 +1,5 @@
 import csv
+import unicode
 
 test "paths make a tree, whatever the order of the rows" {
   basket = parse("""
@@ -49,6 +50,58 @@ test "names that differ only in their spacing are one name" {
   basket = parse_rows("a,Home  energy > Gas,1\nb,\"Home\nenergy > Oil\",1")
   expect basket.branches[0] == Branch { path: ["Home energy"], items: [0, 1] }
   expect parse_rows("a,A B,1\nb,A\tB,1") fails Problem.path_taken(3, "A B")
+}
+
+// Each branch's items, or none if the basket is refused.
+fn shape(paths: [Text]) -> List<List<Item>>? {
+  rows = List.filled_by(paths.size, item => "{item},\"{paths[item]}\",1")
+  basket = parse_rows(rows.join("\n")) catch _ { return none }
+  basket.branches.map(branch => branch.items)
+}
+
+test "no space or unseen character in all of Unicode makes a new name" {
+  for code in 0..=0x10ffff {
+    letter = Char.of(u32(code)) else continue
+    if letter.is_space() { expect shape(["A B > C", "A{letter}B > D"])?.size == 3 }
+    if unicode.is_default_ignorable(letter) {
+      expect shape(["AB > C", "A{letter}B > D"])?.size == 3
+      expect parse_rows("a,{letter},1") fails Problem.blank_name(2)
+    }
+  }
+}
+
+// Each row is a way to write a name, and the plain name that a reader takes it for. The table and
+// the chart show every control character as U+FFFD.
+table Spelling | written: Text             | plain: Text {
+  composed     | "Th\u{e9} vert"           | "Th\u{e9} vert"
+  decomposed   | "The\u{301} vert"         | "Th\u{e9} vert"
+  joined       | "The\u{200d}\u{301} vert" | "Th\u{e9} vert"
+  no_break     | "Th\u{e9}\u{a0}vert"      | "Th\u{e9} vert"
+  padded       | "\u{200b} Th\u{e9} vert"  | "Th\u{e9} vert"
+  soft_hyphen  | "Th\u{e9} ve\u{ad}rt"     | "Th\u{e9} vert"
+  no_accent    | "The vert"                | "The vert"
+  no_space     | "Th\u{e9}\u{200b}vert"    | "Th\u{e9}vert"
+  lower_case   | "th\u{e9} vert"           | "th\u{e9} vert"
+  bell         | "Tea\u{7}"                | "Tea\u{fffd}"
+  escape       | "Tea\u{1b}"               | "Tea\u{fffd}"
+}
+
+type Spelled = List<Spelling> where 1 <= it.size <= 3
+type FewPaths = List<Spelled> where it.size <= 5
+
+test "the tree is the one that a reader sees, however its names are written" (paths: FewPaths) {
+  expect shape(paths.map(path => path.map(name => name.written).join(">")))
+    == shape(paths.map(path => path.map(name => name.plain).join(">")))
+}
+
+test "two names are one exactly if a reader takes them for one" {
+  (a, b) = (each(Spelling.all), each(Spelling.all))
+  expect (shape([a.written, b.written]) is none) == (a.plain == b.plain)
+}
+
+test "a name keeps the joiners that Persian and Indic words need" {
+  name = "\u{645}\u{6cc}\u{648}\u{647}\u{200c}\u{647}\u{627}"
+  expect parse_rows("a,{name},1").paths == [[name]]
 }
 
 test "a blank row of any length is ignored anywhere, but counts as a line" {

@@ -26,3 +26,10 @@ test "a part of a branch never passes for all of it" {
   expect title_of([0, 1, 3])
     == Title { name: "All other items", contents: ["Food", "Oil"], is_catch_all: true }
 }
+
+test "a name that only looks like one that we make up is quoted too" {
+  name = each("All items", "All other items", "Headline", "Rest of Food")
+  at = each(0..=name.size)
+  written = "{name[..at]}{each("\u{200b}", "\u{ad}", "\u{feff}")}{name[at..]}"
+  expect title(basket_of([written, "Toys"]), [0]).name.starts_with(`"`)
+}
