@@ -67,4 +67,4 @@ The proofs stop before anything is turned into pixels or text. These are only te
 - The printed table. On generated trees, a test finds each column's items from its name and the line under the table alone. It checks that every item is in one column, that the figures are those items' sums, and that no column hides opposite movements. A script adds up the rows for 2,000 items over 50 years.
 - The chart. Tests read the SVG back by its own scale, and compare every bar, the line, the labels and their colors, the months, the years and the marks for new weights with the table. The legend and the style are compared with example/two_months.svg. The width of text is estimated, and not measured in any font.
 
-Overflow, indexes and each function's preconditions are checked at run time where they aren't proved, and would stop the run. Nothing checks for two names that differ only in letters that look alike or can't be seen.
+Overflow, indexes and each function's preconditions are checked at run time where they aren't proved, and would stop the run. Nothing checks for two names that differ only in look-alike letters, such as a Latin and a Cyrillic o.

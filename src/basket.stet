@@ -3,8 +3,8 @@
 //     code,path,2024,2025
 //     bread,Food > Bread,30,28
 //     gas,Housing > Energy > Gas,45,51
-import unicode
 import ./sheet { Sheet }
+import ./spelling { Spellings }
 
 // An item's position in the basket file.
 pub type Item = Int
@@ -74,7 +74,7 @@ pub fn parse(text: Str) -> Basket {
   years = headings[2..].map(heading => parse_year(heading))
   if Set.of(years).size < years.size { fail rows.error(:duplicate_column) }
 
-  var codes = Set<Text>(), tree = Tree {}, weights = Map<Int, List<F64>>()
+  var codes = Set<Text>(), tree = Tree {}, names = Spellings(), weights = Map<Int, List<F64>>()
   while rows.next() {
     invariant tree.paths.size == codes.size
 
@@ -82,7 +82,7 @@ pub fn parse(text: Str) -> Basket {
     if code.is_empty() { fail Problem.blank_code(rows.line()) }
     if codes.has(code) { fail Problem.repeated_code(rows.line(), code) }
 
-    tree.add(parse_path(rows.cell(1), rows.line()), rows.line())
+    tree.add(parse_path(rows.cell(1), rows.line(), edit names), rows.line())
     codes.add(code)
     for column, year in years {
       weights.get_or_insert(year, []).push(parse_weight(rows.cell(column + 2), rows.line()))
@@ -152,13 +152,8 @@ fn parse_year(heading: Str) -> Int {
   fail Problem.bad_year(heading)
 }
 
-// The table and the chart show any run of spaces or line breaks as one space, so names that differ
-// only in those must be one name.
-fn parse_path(cell: Str, line: Int) -> List<Text> {
-  var path = List<Text>()
-  for name in cell.split('>') { path.push(unicode.trim(name).words().list().join(" ")) }
-  if path.any(name => name.is_empty()) { fail Problem.blank_name(line) }
-  path
+fn parse_path(cell: Str, line: Int, edit names: Spellings) -> List<Text> {
+  cell.split('>').map(name => names.settle(name) else fail Problem.blank_name(line))
 }
 
 // A blank weight means that the item isn't in that year's basket.

@@ -1,5 +1,6 @@
 // Names each group after the lowest branch that holds all of its items.
 import ./basket { Basket, Branch, Item }
+import ./spelling
 
 pub data Title {
   name: Text,
@@ -116,7 +117,7 @@ fn branch_name(basket: Basket, branch: Branch) -> Text {
   name = branch.path[branch.path.size - 1]
   is_shared = basket.branches.count(other => other.path.last() == name) > 1
   shown = if is_shared { branch.path.join(" > ") } else { name }
-  if could_mislead(shown) { `"` + shown.replace(`"`, `""`) + `"` } else { shown }
+  if could_mislead(spelling.as_seen(shown)) { `"` + shown.replace(`"`, `""`) + `"` } else { shown }
 }
 
 // Whether a name could pass for one that we make up, for two in a list, or for one in quotes.
