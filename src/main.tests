@@ -203,6 +203,22 @@ test "the latest months aren't dropped in silence when their weights are missing
   })
 }
 
+test "the months start after a year whose weights are all blank" with scenarios {
+  with_tool(() => {
+    write_file("basket", "code,path,2023,2024\ngas,Gas,,1")
+    write_file("prices", "month,gas\n2022-12,90\n2023-12,100\n2024-12,102")
+    expect run_command("basket prices").stdout.ends_with("Gas\n2024-12      2.00  2.00\n")
+  })
+}
+
+test "the months start with the items' prices, and not an unused column's" with scenarios {
+  with_tool(() => {
+    write_file("basket", "code,path,2023,2024\ngas,Gas,1,1")
+    write_file("prices", "month,total,gas\n2022-12,90,\n2023-12,95,100\n2024-12,99,102")
+    expect run_command("basket prices").stdout.ends_with("Gas\n2024-12      2.00  2.00\n")
+  })
+}
+
 test "a mistake in a file is named" with scenarios {
   with_tool(() => {
     expect run_command("basket x") == refusal("\"x\": no such file or folder", exit_code: 2)
