@@ -219,6 +219,49 @@ test "the months start with the items' prices, and not an unused column's" with 
   })
 }
 
+const all_years = [2020, 2021, 2022, 2023, 2024]
+
+// Both files have room for 2020 to 2024, but the weights start in `first_year` and the item's
+// prices in `first_month`.
+fn write_late_start(first_year: Int, first_month: time.YearMonth, no_weight: Str) {
+  weights = all_years.map(year => if year < first_year { "{no_weight}" } else { "1" })
+  write_file("basket", "code,path,2020,2021,2022,2023,2024\ngas,Gas,{weights.join(",")}")
+  rows = month("2019-12")
+    .through(month("2024-12"))
+    .map(when => "{when},100,{if when < first_month { "" } else { "100" }}")
+  write_file("prices", "month,total,gas\n" + rows.join("\n"))
+}
+
+test "by default, every month that the data allows is shown, wherever it starts" with scenarios {
+  first_year = each(2020..=2024)
+  first_month = month(each("2019-12", "2020-01", "2021-11", "2021-12", "2023-12"))
+  with_tool(() => {
+    write_late_start(first_year, first_month, no_weight: each("", "0"))
+    outcome = run_command("basket prices")
+    expect outcome.exit_code == 0
+
+    // A month needs all the weights and prices since the December before its twelve months.
+    allowed = month("2020-12").through(month("2024-12")).filter(when => {
+      oldest_year = if when.month == 12 { when.year } else { when.year - 1 }
+      oldest_year >= first_year and month("{oldest_year - 1}-12") >= first_month
+    })
+
+    expect read_table(outcome.stdout).rows.map(row => row.month) == allowed
+  })
+}
+
+test "an empty year or month after the data has started is still refused" with scenarios {
+  with_tool(() => {
+    write_file("basket", "code,path,2024,2025\ngas,Gas,1,")
+    expect run_command("basket prices") == refusal("the basket has no weights for 2025")
+    write_file("basket", basket_csv)
+    write_file("prices", prices_csv + "\n2025-02,,,,")
+    expect run_command("basket prices").stderr.contains("the prices have no index for bread")
+    write_file("prices", prices_csv.replace("2023-12,", "2023-11,") + "\n2023-12,,,,")
+    expect run_command("basket prices") == refusal("the prices have no index for bread in 2023-12")
+  })
+}
+
 test "a mistake in a file is named" with scenarios {
   with_tool(() => {
     expect run_command("basket x") == refusal("\"x\": no such file or folder", exit_code: 2)
