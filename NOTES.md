@@ -18,6 +18,7 @@
 
 ## Other rules
 - A missing index or a year with no weights is refused if a month shown needs it. Nothing is filled in, and the latest months are never dropped in silence.
+- Empty years and months before the data starts are skipped. One that comes later is missing data, even if it's the December that the first year needs.
 - Rows may come in any order. Blank rows, and price columns that the basket doesn't name, are ignored.
 - The groups are the same in every month of one run, but depend on the months shown. So do their colors.
 - Small movements open a group only if a branch adds them up to a large one, or if together they offset a large one.

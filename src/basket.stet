@@ -19,6 +19,10 @@ pub type Basket {
   pub readonly weights: Map<Int, List<F64>>,  // by year, and then by item
 }
   claim @paths.size == @codes.size
+
+  // A column of blanks and zeros isn't a year with weights.
+  claim every _, by_item in @weights { by_item.any(weight => weight > 0.0) }
+
   claim every branch in @branches {
     not branch.path.is_empty() and lists_items_below(branch.items, branch.path, @paths)
   }
@@ -90,6 +94,7 @@ pub fn parse(text: Str) -> Basket {
   }
 
   if codes.is_empty() { fail Problem.no_items }
+  weights.retain((_, by_item) => by_item.any(weight => weight > 0.0))
   branches = tree.items_below.map((path, items) => Branch { path, items })
   Basket { codes: codes.keys(), paths: tree.paths, branches, weights }
 }

@@ -86,8 +86,6 @@ fn leg(basket: Basket, prices: Prices, start: YearMonth, end: YearMonth) -> Leg 
 // item costs its weight.
 fn costs(basket: Basket, prices: Prices, year: Int, month: YearMonth) -> List<F64> {
   weights = basket.weights.get(year) else fail Problem.no_weights(year)
-  if weights.all(weight => weight == 0.0) { fail Problem.no_weights(year) }
-
   base = YearMonth { year: year - 1, month: 12 }
   var by_item = List.filled(weights.size, 0.0)
   for item, weight in weights {

@@ -6,6 +6,8 @@ import time { YearMonth }
 import ./basket { Item }
 import ./sheet { Sheet }
 
+// `first` is the first month with any index. `last` is the last with a row, even an empty one, so
+// that the latest months are never dropped in silence.
 pub type Prices {
   pub readonly first: YearMonth,
   pub readonly last: YearMonth,
@@ -29,7 +31,7 @@ pub Problem is Shown {
       :repeated_month(line, month) => "line {line}: {month} is listed twice"
       :bad_index(line, code, cell) =>
         "line {line}: the index {cell} for {code} isn't a number above 0"
-      :no_months => "there are no months"
+      :no_months => "no month has an index for any item"
     }
   }
 }
@@ -51,9 +53,11 @@ pub fn parse(text: Str, codes: [Text]) -> Prices {
   }
 
   months = indexes.keys().sorted()
-  if months.is_empty() { fail Problem.no_months }
-  Prices { first: months[0], last: months[months.size - 1], indexes }
+  first = months.first_where(month => has_any_index(indexes[month])) else fail Problem.no_months
+  Prices { first, last: months[months.size - 1], indexes }
 }
+
+fn has_any_index(row: [F64?]) -> Bool { row.any(index => index is not none) }
 
 fn find_columns(rows: Sheet, codes: [Text]) -> List<Int> {
   headings = rows.headings

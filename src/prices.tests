@@ -17,6 +17,7 @@ test "a bad file is refused" {
   expect parse("a,b\n1,2", codes) fails Problem.bad_header
   expect parse("month,a\n2024-01,1", codes) fails Problem.no_column("b")
   expect parse("month,a,b\n", codes) fails Problem.no_months
+  expect parse("month,a,b\n2024-01,,", codes) fails Problem.no_months
   expect parse("month,a,b\n2024-13,1,1", codes) fails Problem.bad_month(2, "2024-13")
   expect parse("month,a,b\n2024-01,1,1\n2024-01,1,1", codes) fails Problem.repeated_month(3, _)
 }
