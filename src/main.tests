@@ -96,6 +96,15 @@ test "by default, there are eight groups" with scenarios {
   })
 }
 
+test "of three equal thirds, the first is rounded up" with scenarios {
+  with_tool(() => {
+    write_file("basket", "code,path,2024\na,A,1\nb,B,1\nc,C,1")
+    write_file("prices", "month,a,b,c\n2023-12,100,100,100\n2024-12,101,101,101")
+    expect read_table(run_command("basket prices").stdout).rows[0].figures
+      == ["0.34", "0.33", "0.33"]
+  })
+}
+
 test "a branch is still one branch if a row spells it with a no-break space" with scenarios {
   with_tool(() => {
     plain = basket_csv.replace("Food", "Fresh food")
