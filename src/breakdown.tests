@@ -1,4 +1,5 @@
-import ./helpers { basket_of, changes_of, tenth }
+import ./helpers { basket_of, changes_of, month, tenth }
+import ./prices
 
 fn explained(tenths: List<Int>, groups: Int) -> Breakdown {
   goods = basket_of(["Toys", "Food > Bread", "Food > Milk", "Rent", "Books"])
@@ -15,4 +16,58 @@ test "groups are in the basket's order, with the catch-all last" {
 
 test "the headline is the same for any number of groups" {
   expect explained([5, 5, 5, 5, 5], groups: each(1..=5)).rows[0].printed_headline == 3
+}
+
+// The numbers are few and small, so that groups often tie. A branch's items may be rows apart.
+data Good { branch: Few, weight: Few, percent: Rise }
+type Few = Int where 1 <= it <= 3
+type Rise = Int where -2 <= it <= 4
+type Goods = List<Good> where 1 <= it.size <= 10
+type Wanted = Int where 1 <= it <= 10
+
+fn from_prices(goods: [Good], settings: Settings) -> Breakdown {
+  var weights = "code,path,2024", codes = "month", before = "2023-12", after = "2024-12"
+  for item, good in goods {
+    weights.add("\n{item},Branch {good.branch} > {item},{good.weight}")
+    codes.add(",{item}")
+    before.add(",100")
+    after.add(",{100 + good.percent}")
+  }
+
+  tree = basket.parse(weights)
+  indexes = prices.parse("{codes}\n{before}\n{after}", tree.codes)
+  explain(tree, [linking.twelve_month_change(tree, indexes, month("2024-12"))], settings)
+}
+
+// Each group's contribution is its share divided by `total_weight`, in last digits, with no error.
+fn expect_fair_rounding(goods: [Good], groups: Int, decimals: Decimals) {
+  breakdown = from_prices(goods, Settings { groups, large: 100 * tenth, decimals })
+  total_weight = goods.sum(good => Int(good.weight))
+  shares = breakdown.groups.map(group => {
+    Int(10).pow(decimals) * group.sum(item => goods[item].weight * goods[item].percent)
+  })
+
+  losses = shares.map(share => share.floor_mod(total_weight))
+  printed = breakdown.rows[0].printed
+  went_up = List.filled_by(shares.size, at => printed[at] * total_weight > shares[at])
+  for up in 0..shares.size {
+    for down in 0..shares.size {
+      if went_up[up] and not went_up[down] {
+        expect losses[up] > losses[down] or (losses[up] == losses[down] and up < down)
+      }
+    }
+  }
+}
+
+test "by exact fractions, those that lose most are rounded up, and the earlier in a tie" (
+  goods: Goods,
+  groups: Wanted,
+  decimals: Decimals,
+) {
+  expect_fair_rounding(goods, groups, decimals)
+}
+
+test "among equal items, the first ones are rounded up" {
+  (count, percent, decimals) = (each(2..=10), each(-2, -1, 1, 2), each(0..=6))
+  expect_fair_rounding(List.filled(count, Good { branch: 1, weight: 1, percent }), count, decimals)
 }
