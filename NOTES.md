@@ -27,7 +27,8 @@
 - A name that occurs twice in the tree is shown with its whole path.
 - Names are one name if they differ only in the kind or number of spaces between words, in characters that can't be seen, or in how an accent was typed. It's shown as it was first spelled. Capitals and accents count, so "Food" and "food" are two branches.
 - A name is shown in quotes if it's "All items", "All other items" or "Headline", starts with "Rest of" or a quote, or has a semicolon. Quotes inside it are then doubled.
-- If two groups tie for being rounded up, the earlier one is.
+- If two groups tie for being rounded up, the earlier one is. They tie if they'd lose the same to within a billionth of a point for each item in the basket, and at most a hundredth of a last digit.
+- Figures are rounded from billionths of a point, so one that's less than half a billionth short of a half counts as a half.
 - Bars and the line are drawn from unrounded figures. The labels have the table's figures.
 - An item that costs what it did a year ago can still contribute, if its price moved in between and the weights changed.
 - A month whose items move by more than nine billion points in all is refused, since its sums couldn't be held exactly.

@@ -77,10 +77,14 @@ fn Row.new(change: Change, groups: [Group], step: Nanopoints) -> Row {
   claim result.is_true_to(change, groups, step)
 
   exact = groups.map(group => change.contribution(group))
+
+  // Each item may be off by a nanopoint, which mustn't decide a tie. With many items and decimals,
+  // that would make ties of losses that are far apart, so there's a limit.
+  noise = min(change.by_item.size, step / 100)
   Row {
     month: change.month,
     exact,
-    printed: rounding.apportion(exact, step),
+    printed: rounding.apportion(exact, step, noise),
     printed_headline: rounding.nearest(change.headline(), step),
   }
 }

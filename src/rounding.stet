@@ -18,7 +18,8 @@ pub spec fn is_nearest(steps: Int, amount: Int, step: Int) -> Bool {
 
 // Returns each part in whole steps, by the largest remainder method: all are rounded down, and then
 // those that lost most are rounded up until the total is met. In a tie, the earlier one goes up.
-pub fn apportion(parts: [Int], step: Int) -> List<Int> {
+// Losses tie if they differ by no more than `noise`.
+pub fn apportion(parts: [Int], step: Int, noise: Size = 0) -> List<Int> {
   require step > 0
   claim is_nearest(result.sum(), parts.sum(), step)
   claim result.size == parts.size
@@ -39,17 +40,27 @@ pub fn apportion(parts: [Int], step: Int) -> List<Int> {
       remainders[at] == parts[at] - steps[at] * step and -step < remainders[at] < step
     }
 
-    largest = remainders.find_max_by(remainder => remainder) else panic("no parts add up to 0")
-    steps[largest] += 1
-    remainders[largest] -= step
+    next = first_in_line(remainders, noise)
+    steps[next] += 1
+    remainders[next] -= step
   }
 
   steps
 }
 
+// Returns the first of those that tie for the largest loss.
+fn first_in_line(losses: [Int], noise: Size) -> Int {
+  require losses.sum() > 0
+  claim 0 <= result < losses.size and losses[result] > 0
+  claim every loss in losses { loss - noise <= losses[result] }
+
+  most = losses.max() else panic("something was lost")
+  losses.find_where(loss => loss > 0 and loss >= most - noise) else panic("something was lost")
+}
+
 // Rounding never shows a rise as a fall or a fall as a rise, and never blames what didn't move.
-pub proof fn signs_are_kept(parts: [Int], step: Int, at: Int) {
+pub proof fn signs_are_kept(parts: [Int], step: Int, noise: Size, at: Int) {
   require step > 0 and 0 <= at < parts.size
-  claim if parts[at] >= 0 { apportion(parts, step)[at] >= 0 }
-  claim if parts[at] <= 0 { apportion(parts, step)[at] <= 0 }
+  claim if parts[at] >= 0 { apportion(parts, step, noise)[at] >= 0 }
+  claim if parts[at] <= 0 { apportion(parts, step, noise)[at] <= 0 }
 }
