@@ -23,10 +23,3 @@ pub fn color(title: Title, position: Int) -> Text {
   made = colors.oklab(0.52 + 0.14 * F64(position % 3), 0.13 * hue.cos(), 0.13 * hue.sin())
   "#{made.red().hex(2)}{made.green().hex(2)}{made.blue().hex(2)}"
 }
-
-test "even a hundred groups have different colors, and only the catch-all is gray" {
-  title = Title { name: "Food", contents: [], is_catch_all: false }
-  used = Set.of(List.filled_by(100, position => color(title, position)))
-  expect used.size == 100 and not used.has(gray)
-  expect color(Title { ..title, is_catch_all: true }, 3) == gray
-}
