@@ -19,3 +19,10 @@ fn in_oklab(text: Str) -> (F64, F64, F64) {
 test "the example's petrol and clothes, which touch below zero, don't look alike" {
   expect difference(color(food, 9), color(food, 14)) > 0.07
 }
+
+test "up to thirty groups look unlike each other, the catch-all, the line and the page" {
+  used = List.filled_by(30, position => color(food, position)) + ["{gray}", "{ink}", "#ffffff"]
+  for at, one in used {
+    for other in used[..at] { expect difference(one, other) > 0.07 }
+  }
+}
