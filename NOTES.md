@@ -24,6 +24,7 @@
 - Small movements open a group only if a branch adds them up to a large one, or if together they offset a large one.
 - There are fewer groups than were asked for if no group has two parts that ever move.
 - Groups are listed, and stacked outward from zero, in the basket's order. "All other items" is last, and gray.
+- Up to 30 groups have colors that can be told apart. Later ones are closer, and after 120 they repeat.
 - A name that occurs twice in the tree is shown with its whole path.
 - Names are one name if they differ only in the kind or number of spaces between words, in characters that can't be seen, or in how an accent was typed. It's shown as it was first spelled. Capitals and accents count, so "Food" and "food" are two branches.
 - A name is shown in quotes if it's "All items", "All other items" or "Headline", starts with "Rest of" or a quote, or has a semicolon. Quotes inside it are then doubled.
