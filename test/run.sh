@@ -25,7 +25,9 @@ awk 'BEGIN {
   }
 }' > prices.csv
 
+started=$(date +%s%N)
 "$PROGRAM" basket.csv prices.csv --out chart.svg > table
+usual_ms=$((($(date +%s%N) - started) / 1000000))
 [ "$(tail -n 1 chart.svg)" = "</svg>" ]
 
 # Adds up the figures as they were printed, in whole hundredths.
@@ -37,6 +39,19 @@ awk '/^[0-9]+-[0-9]+ / {
   if (sum != $2 + 0) { print "this row does not add up: " $0; exit 1 }
 }
 END { if (rows != 589) { print "checked " rows " rows of 589"; exit 1 } }' table
+
+# Takes a factor and some options, and expects that run to need no more than that many times as long
+# as the usual one, so that the machine's speed doesn't matter.
+run_within() {
+  seconds=$(($1 * usual_ms / 1000 + 1))
+  shift
+  (ulimit -t $seconds; exec "$PROGRAM" basket.csv prices.csv "$@" > table) ||
+    { echo "$* failed, or took over $seconds s"; exit 1; }
+}
+
+# A year's table with a column for every item.
+run_within 15 --groups 2000 --from 2025-01
+[ "$(tail -n 1 table | wc -w)" -eq 2002 ]
 
 # An input is refused as the output under any other name too.
 ln -s basket.csv symbolic.svg
