@@ -53,6 +53,14 @@ run_within() {
 run_within 15 --groups 2000 --from 2025-01
 [ "$(tail -n 1 table | wc -w)" -eq 2002 ]
 
+# However many groups there are, and whichever rule makes them, the whole history stays quick.
+for groups in 200 2000; do
+  for large in 0.001 0.02 100; do
+    run_within 50 --groups $groups --large $large --out chart.svg
+    [ "$(grep '^2025-12 ' table | wc -w)" -ge $((groups + 2)) ]
+  done
+done
+
 # An input is refused as the output under any other name too.
 ln -s basket.csv symbolic.svg
 ln prices.csv hard.svg
