@@ -44,11 +44,20 @@ pub fn Evidence.choose_groups(self, items: Group, wanted: Int) -> List<Group> {
   claim every group in result { @hides_nothing(group) }
 
   var groups = @open_up(items)
-  while groups.size < wanted and @most_deserving(groups) is some((at, part)) {
-    (inside, rest) = @split(groups.remove(at), part)
+  var offers = groups.map(group => @best_offer(group))  // by group
+  while groups.size < wanted
+      and offers.find_max_by(offer => offer.area) is some(at)
+      and offers[at].area > 0.0 {
+    // No offer is stale, or kept beside the wrong group.
+    invariant offers.size == groups.size
+    invariant every kept, offer in offers { identical(offer, @best_offer(groups[kept])) }
+
+    (inside, rest) = @split(groups.remove(at), offers.remove(at).part)
 
     // Taking a branch out changes what the others are set against, so they may cancel now.
-    groups += @open_up(inside) + @open_up(rest)
+    pieces = @open_up(inside) + @open_up(rest)
+    offers += pieces.map(piece => @best_offer(piece))
+    groups += pieces
   }
 
   groups
@@ -138,17 +147,19 @@ fn canceled(a: Nanopoints, b: Nanopoints) -> Nanopoints {
   if (a < 0) == (b < 0) { 0 } else { min(a.abs(), b.abs()) }
 }
 
-// Returns the part that most deserves its own color, and the position of its group. A split makes
-// two bands in the chart, and the best one is that whose smaller band has the most area.
-fn Evidence.most_deserving(self, groups: [Group]) -> (Int, Group)? {
-  var best: (Int, Group)? = none, most = 0.0
-  for at, group in groups {
-    if group.size == 1 { continue }
-    wholes = @changes.map(change => change.contribution(group))
-    for part in @parts_of(group) {
-      area = @smaller_band(part, wholes)
-      if area > most { (best, most) = ((at, part), area) }
-    }
+// The part of a group that most deserves its own color. A split makes two bands in the chart, and
+// the best one is that whose smaller band has the most area. With an area of 0, none is worth
+// making.
+data Offer { part: Group, area: F64 }
+
+fn Evidence.best_offer(self, group: Group) -> Offer {
+  var best = Offer { part: [], area: 0.0 }
+  if group.size == 1 { return best }
+
+  wholes = @changes.map(change => change.contribution(group))
+  for part in @parts_of(group) {
+    area = @smaller_band(part, wholes)
+    if area > best.area { best = Offer { part, area } }
   }
 
   best
