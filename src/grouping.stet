@@ -48,8 +48,10 @@ pub fn Evidence.choose_groups(self, items: Group, wanted: Int) -> List<Group> {
   while groups.size < wanted
       and offers.find_max_by(offer => offer.area) is some(at)
       and offers[at].area > 0.0 {
-    // No offer is stale, or kept beside the wrong group.
+    // Each group has one offer.
     invariant offers.size == groups.size
+
+    // No offer is stale, or kept beside the wrong group.
     invariant every kept, offer in offers { identical(offer, @best_offer(groups[kept])) }
 
     (inside, rest) = @split(groups.remove(at), offers.remove(at).part)
