@@ -3,9 +3,11 @@
 ## Open questions
 - **Which month links the years?** The spec doesn't say. We use December, as Europe's harmonized index does. An index that links in January, or twice a year, would get a slightly different headline.
 - **At which prices are the weights measured?** We take a year's weights to be spending at the prices of the December before it, and don't update them from an earlier survey year.
-- **Does an item's index run on from year to year?** We assume so. One that restarts at 100 every December has to be chained first.
+- **Does an item's index run on from year to year?** We assume so. One that restarts at 100 every December has to be chained first. We can't tell if it wasn't, and the figures are then wrong: two years of 5% show as 5% and 0%.
 - **How large is a "large" opposite movement?** We chose 0.3 percentage points each way, in any one charted month. The user can change it.
-- **Should many small opposite movements open a group?** We say no, unless the tree gathers them. Ten items at +0.2 and ten at -0.2, all directly under one branch, can stay one group that shows 0.
+- **Should many small opposite movements open a group?** We say no, unless the tree gathers them. Twenty items at +0.2 and twenty at -0.2, all directly under Food, hide 4 points each way. Food can then stay in "All other items" while items at 0.24 get colors. We could instead open a group whenever its items' rises and falls each add up to a large movement. The example would then need about 13 groups, where it has 8.
+- **Should names with look-alike letters be refused?** "Food" with a Latin o and with a Cyrillic one are two branches that look the same, with no warning. Refusing words that mix alphabets would catch most, but would refuse some real names too.
+- **Can a name have a ">" in it?** We say no, since it always starts a new level. "Engine >2 l" is shown as "2 l", in a branch called "Engine", with no warning. Splitting only at a ">" between spaces would allow it, but "Food>Milk" would then be one name.
 
 ## Rules that must always hold
 1. In every month, the printed contributions add up exactly to the printed headline, even across a change of weights.

@@ -31,7 +31,7 @@ That run's chart is [example/two_months.svg](example/two_months.svg).
 It exits with 1 if the data is wrong or doesn't cover the months, 2 for a bad option or an unreadable file, and 3 if the output can't be written.
 
 ## The two files
-The **basket** has a row for each item, with its place in the tree and its weight in each year. Branches have no rows of their own. Weights may be on any scale, and a blank or 0 leaves the item out of that year.
+The **basket** has a row for each item, with its place in the tree and its weight in each year. A `>` always starts a new level, and branches have no rows of their own. Weights may be on any scale, and a blank or 0 leaves the item out of that year.
 
     code,path,2024,2025
     bread,Food > Bread,30,28
@@ -53,18 +53,18 @@ The **prices** have a row for each month and a column for each item's code. An i
 ## What's proved, and what's tested
 Given each item's path and contribution, these are proved for every run that finishes:
 - **Sums.** Each month's rounded contributions add up exactly to its rounded headline. That headline is the sum over all items, correctly rounded, whatever the groups are.
-- **Rounding** moves a group's contribution by less than one last digit, never gives it the opposite sign, and leaves a zero at zero.
+- **Rounding** moves a group's contribution by less than one last digit, never gives it the opposite sign, and leaves a zero at zero. Which groups are rounded up is only tested, against exact fractions.
 - **The tree** has a branch for every level of every path, and each holds exactly the items at or below it.
-- **Groups.** Every item is in exactly one group. In no month shown does a group hold a branch with a large movement one way while the rest of the group, or another branch in it, has a large movement the other way.
+- **Groups.** Every item is in exactly one group. In no month shown does a group hold a branch with a large movement one way while the rest of the group, or another branch in it, has a large movement the other way. Small movements both ways that no branch adds up can still cancel, however many there are.
 - **Names.** A group is either named for exactly the items that it holds, or is a leftover that lists branches which hold each of its items once, and no other. A "Rest of" group is inside the branch that it names. How a branch's name is spelled, so that it can't pass for another, is only tested.
 - **Bars and line.** The figures that they're drawn from are each group's unrounded contribution, and add up to the unrounded headline. Stacking gives pieces of the right sizes, on the right side of zero, with no overlap and no gap.
 - **Labels.** Each group gets one, from its own name and its last rounded figure, and their heights are a line apart. The headline's label is only tested.
 
 The proofs stop before anything is turned into pixels or text. These are only tested:
-- Reading the files and the options, the defaults, and saving the chart whole and never over an input.
+- Reading the files and the options, taking names that look the same for one name, the defaults, and saving the chart whole and never over an input.
 - The items' contributions, which are worked out in floating point and kept to a billionth of a point. On generated data, their sum is compared with a textbook chain-linked index, and each with what its item added to that index month by month.
-- Which branches get the spare colors, and the groups' order.
+- Which branches get the spare colors, that the colors look different, and the groups' order.
 - The printed table. On generated trees, a test finds each column's items from its name and the line under the table alone. It checks that every item is in one column, that the figures are those items' sums, and that no column hides opposite movements. A script adds up the rows for 2,000 items over 50 years.
-- The chart. Tests read the SVG back by its own scale, and compare every bar, the line, the labels and their colors, the months, the years and the marks for new weights with the table. The legend and the style are compared with example/two_months.svg. The width of text is estimated, and not measured in any font.
+- The chart. Tests read the SVG back by its own scale, and compare every bar, the line, the labels and their colors, the months, the years and the marks for new weights with the table. The legend and the style are compared with example/two_months.svg. The width of text is estimated, and not measured in any font, so a long name in very wide letters can be cut off at the right edge.
 
 Overflow, indexes and each function's preconditions are checked at run time where they aren't proved, and would stop the run. Nothing checks for two names that differ only in look-alike letters, such as a Latin and a Cyrillic o.
