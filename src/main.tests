@@ -271,6 +271,90 @@ test "an empty year or month after the data has started is still refused" with s
   })
 }
 
+fn run_with(basket_text: Str, prices_text: Str, options: Str) -> CommandResult {
+  write_file("basket", basket_text)
+  write_file("prices", prices_text)
+  run_command("basket prices {options}")
+}
+
+test "two years of 5% are 5% only with --restarts, since the kind is never guessed" with scenarios {
+  (option, figure) = each(("--restarts", "5.00"), ("", "0.00"))
+  goods = "code,path,2024,2025\nbread,Bread,1,1\n"
+  indexes = "month,bread\n2023-12,100\n2024-12,105\n2025-12,105\n"
+  with_tool(() => {
+    expect run_with(goods, indexes, "--from 2025-12 {option}")
+      == CommandResult { stdout: "Month    Headline  Bread\n2025-12      {figure}   {figure}\n" }
+  })
+}
+
+const bread_and_gas = "code,path,2024,2025\nbread,Food > Bread,60,50\ngas,Energy > Gas,40,50\n"
+
+const restarting_csv = """
+  month,bread,gas
+  2024-01,101,110
+  2024-02,102,120
+  2024-12,110,125
+  2025-01,102,96
+  2025-02,103,80
+  """
+
+test "indexes that restart are linked, and need no row for the December before" with scenarios {
+  expected = """
+    Month    Headline  Bread    Gas
+    2024-12     16.00   6.00  10.00
+    2025-01      9.79   6.27   3.52
+    2025-02     -2.80   5.99  -8.79
+
+    """
+  with_tool(() => {
+    expect run_with(bread_and_gas, restarting_csv, "--restarts")
+      == CommandResult { stdout: expected }
+  })
+}
+
+test "an index that restarts needs cells only in the years that it has a weight" with scenarios {
+  goods = "code,path,2024,2025\nbread,Bread,80,75\ndiscs,Discs,20,\nstreaming,Streaming,,25\n"
+  indexes = "month,bread,discs,streaming\n2024-01,100,100,\n2024-12,105,90,\n2025-01,102,,108\n"
+  expected = """
+    Month    Headline  Bread  Discs  Streaming
+    2024-12      2.00   4.00  -2.00       0.00
+    2025-01      5.57   5.53  -2.00       2.04
+
+    """
+  with_tool(() => {
+    expect run_with(goods, indexes, "--restarts") == CommandResult { stdout: expected }
+  })
+}
+
+test "with --restarts, a December's cell ends its own year, and is no base" with scenarios {
+  goods = "code,path,2023,2024\nbread,Bread,70,60\ngas,Gas,30,40\n"
+  indexes = "month,bread,gas\n2023-12,120,80\n2024-12,110,95\n"
+  expected = "Month    Headline  Bread    Gas\n2024-12      4.00   6.00  -2.00\n"
+  with_tool(() => {
+    expect run_with(goods, indexes, "--restarts") == CommandResult { stdout: expected }
+  })
+}
+
+const no_whole_year = "the prices must cover a weighted year from January to December"
+
+test "with --restarts, a missing cell, a bad cell and a short file are refused" with scenarios {
+  with_tool(() => {
+    missing = restarting_csv.replace(",125", ",")
+    expect run_with(bread_and_gas, missing, "--restarts --from 2025-01")
+      == refusal("the prices have no index for gas in 2024-12")
+    expect run_with(bread_and_gas, restarting_csv.replace(",125", ",0"), "--restarts")
+      == refusal("in the prices, line 4: the index 0 for gas isn't a number above 0")
+    from_february = restarting_csv.replace("2024-01,101,110\n", "")
+    expect run_with(bread_and_gas, from_february, "--restarts") == refusal(no_whole_year)
+  })
+}
+
+test "--help lists --restarts" with scenarios {
+  with_tool(() => {
+    expect run_command("--help").stdout.contains("\n  --restarts  ")
+  })
+}
+
 test "a mistake in a file is named" with scenarios {
   with_tool(() => {
     expect run_command("basket x") == refusal("\"x\": no such file or folder", exit_code: 2)
