@@ -349,6 +349,139 @@ test "with --restarts, a missing cell, a bad cell and a short file are refused" 
   })
 }
 
+// Everything that a user gets from a run.
+fn table_and_chart(basket_text: Str, prices_text: Str, options: Str) -> (Text, Text?) {
+  outcome = run_with(basket_text, prices_text, "{options} -o chart.svg")
+  expect outcome.exit_code == 0
+  (outcome.stdout, read_file("chart.svg"))
+}
+
+// An item's weights for 2023 to 2025, and its price in each month as a percentage of its price in
+// the December before.
+data Good { weights: [Weight; 3], base: Percent, percents: [Percent; 36] }
+type Weight = Int where 1 <= it <= 1000
+type Percent = Int where 20 <= it <= 500
+type Position = Int where 0 <= it <= 2
+
+// The index that runs on, `passed` months after December 2022. It's a whole number, so that both
+// kinds of file hold exactly the same prices.
+fn Good.running_index(self, passed: Int) -> Int {
+  if passed == 0 { return @base * 1_000_000 }
+  @running_index((passed - 1) / 12 * 12) / 100 * @percents[passed - 1]
+}
+
+test "the same prices give the same table and chart, whether they run on or restart" (
+  goods: [Good; 3],
+  left_out: [Position?; 3],
+  ending_of_2022: Percent?,
+) with scenarios {
+  var weights = "code,path,2023,2024,2025"
+  for item, good in goods {
+    cells = List.filled_by(3, year => if left_out[year] == item { 0 } else { good.weights[year] })
+    weights.add("\n{item},Item {item},{cells.map(cell => "{cell}").join(",")}")
+  }
+
+  var running = "month,0,1,2", restarting = "month,0,1,2"
+  for passed, when in month("2022-12").through(month("2025-12")) {
+    running.add("\n{when},{goods.map(good => "{good.running_index(passed)}").join(",")}")
+  }
+
+  if ending_of_2022 is some(cell) { restarting.add("\n2022-12,{cell},{cell},{cell}") }
+  for at, when in month("2023-01").through(month("2025-12")) {
+    restarting.add("\n{when}")
+    for item, good in goods {
+      restarting.add(if left_out[at / 12] == item { "," } else { ",{good.percents[at]}" })
+    }
+  }
+
+  with_tool(() => {
+    expect table_and_chart(weights, restarting, "--decimals 6 --restarts")
+      == table_and_chart(weights, running, "--decimals 6")
+  })
+}
+
+// Takes a file with a row for every month from a December on, in order.
+fn restated_each_year(running: Str) -> Text {
+  lines = running.lines()
+  rows = lines[1..].map(line => line.split(',').list())
+  var restarting = "{lines[0]}"
+  for at in 1..rows.size {
+    (row, december) = (rows[at], rows[(at - 1) / 12 * 12])
+    restarting.add("\n{row[0]}")
+    for column in 1..row.size {
+      restarting.add(",{100.0 * number(row[column]) / number(december[column])}")
+    }
+  }
+
+  restarting
+}
+
+test "the example's seven years are the same when its indexes restart" with scenarios {
+  options = each("", "--decimals 6 --groups 25", "--from 2022-03 --to 2023-07 --large 0.1")
+  (weights, running) = (example_basket.utf8_lossy(), example_prices.utf8_lossy())
+  with_tool(() => {
+    expect table_and_chart(weights, restated_each_year(running), "--restarts {options}")
+      == table_and_chart(weights, running, options)
+  })
+}
+
+test "with --restarts, new weights alone move nothing" (
+  weights: [Weight; 4],
+  until_june: [Percent; 2],
+) with scenarios {
+  goods = "code,path,2024,2025\na,A,{weights[0]},{weights[1]}\nb,B,{weights[2]},{weights[3]}"
+  moved = "{until_june[0]},{until_june[1]}"
+  indexes = "month,a,b\n2024-01,100,100\n2024-06,{moved}\n2024-12,{moved}\n2025-06,100,100"
+  with_tool(() => {
+    expect run_with(goods, indexes, "--restarts --from 2025-06 --decimals 6").stdout
+      == "Month    Headline  All items\n2025-06  0.000000   0.000000\n"
+  })
+}
+
+test "with --restarts, the months start after the first whole year with weights" with scenarios {
+  first_year = each(2020..=2024)
+  first_month = month(each("2019-12", "2020-01", "2020-02", "2021-12", "2024-01", "2024-02"))
+  with_tool(() => {
+    write_late_start(first_year, first_month, no_weight: "")
+    outcome = run_command("basket prices --restarts")
+    year = all_years.first_where(year => year >= first_year and month("{year}-01") >= first_month)
+    if year is some(whole_year) {
+      expect read_table(outcome.stdout).rows.map(row => row.month)
+        == month("{whole_year}-12").through(month("2024-12"))
+    } else {
+      expect outcome == refusal(no_whole_year)
+    }
+  })
+}
+
+test "with --restarts, prices that end before the first December are refused" with scenarios {
+  with_tool(() => {
+    indexes = "month,bread,gas\n2023-12,101,110\n2024-11,102,120"
+    expect run_with(bread_and_gas, indexes, "--restarts") == refusal(no_whole_year)
+  })
+}
+
+test "with --restarts, a blank cell is refused just if the month shown needs it" with scenarios {
+  (shown, needed) = each(
+    ("2024-12", "2024-12"),
+    ("2025-01", "2024-01 2024-12 2025-01"),
+    ("2025-06", "2024-06 2024-12 2025-06"),
+    ("2025-12", "2025-12"),
+  )
+  months = month("2023-12").through(month("2025-12"))
+  blank = months[each(0..25)]
+  rows = months.map(when => "{when},101,{if when == blank { "" } else { "102" }}")
+  indexes = "month,bread,gas\n" + rows.join("\n")
+  with_tool(() => {
+    outcome = run_with(bread_and_gas, indexes, "--restarts --from {shown} --to {shown}")
+    if needed.contains("{blank}") {
+      expect outcome == refusal("the prices have no index for gas in {blank}")
+    } else {
+      expect outcome.exit_code == 0
+    }
+  })
+}
+
 test "--help lists --restarts" with scenarios {
   with_tool(() => {
     expect run_command("--help").stdout.contains("\n  --restarts  ")
