@@ -3,7 +3,6 @@
 ## Open questions
 - **Which month links the years?** The spec doesn't say. We use December, as Europe's harmonized index does. An index that links in January, or twice a year, would get a slightly different headline.
 - **At which prices are the weights measured?** We take a year's weights to be spending at the prices of the December before it, and don't update them from an earlier survey year.
-- **Does an item's index run on from year to year?** We assume so. One that restarts at 100 every December has to be chained first. We can't tell if it wasn't, and the figures are then wrong: two years of 5% show as 5% and 0%.
 - **How large is a "large" opposite movement?** We chose 0.3 percentage points each way, in any one charted month. The user can change it.
 - **Should many small opposite movements open a group?** We say no, unless the tree gathers them. Twenty items at +0.2 and twenty at -0.2, all directly under Food, hide 4 points each way. Food can then stay in "All other items" while items at 0.24 get colors. We could instead open a group whenever its items' rises and falls each add up to a large movement. The example would then need about 13 groups, where it has 8.
 - **Should names with look-alike letters be refused?** "Food" with a Latin o and with a Cyrillic one are two branches that look the same, with no warning. Refusing words that mix alphabets would catch most, but would refuse some real names too.
@@ -17,10 +16,12 @@
 5. No displayed group hides large opposite movements.
 6. Bars stack above and below zero without covering each other, and no label covers another.
 7. The chart shows the same groups, months and amounts as the table, and each label has its band's color.
+8. The same prices give the same headline and contributions, whether their indexes run on, or restart and are read with `--restarts`. The rules above hold for both kinds.
 
 ## Other rules
 - A missing index or a year with no weights is refused if a month shown needs it. Nothing is filled in, and the latest months are never dropped in silence.
 - Empty years and months before the data starts are skipped. One that comes later is missing data, even if it's the December that the first year needs.
+- The year 0000 is never shown, even with `--restarts`, since it has no December before it.
 - Rows may come in any order. Blank rows, and price columns that the basket doesn't name, are ignored.
 - The groups are the same in every month of one run, but depend on the months shown. So do their colors.
 - Small movements open a group only if a branch adds them up to a large one, or if together they offset a large one.

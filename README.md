@@ -22,6 +22,7 @@ That run's chart is [example/two_months.svg](example/two_months.svg).
 
 | Option | What it sets | Default |
 |-|-|-|
+| `--restarts` | that every index restarts each year, with the December before as 100 | indexes run on |
 | `-o`, `--out FILE` | where to save the chart | no chart |
 | `--from MONTH`, `--to MONTH` | the months to show | all that the data allows |
 | `--groups N` | how many groups to show, unless opposite movements need more | 8 |
@@ -37,14 +38,18 @@ The **basket** has a row for each item, with its place in the tree and its weigh
     bread,Food > Bread,30,28
     gas,Housing > Energy > Gas,45,51
 
-The **prices** have a row for each month and a column for each item's code. An index may have any base. An item needs one from the December before it enters the basket until it leaves. The file begins like this:
+The **prices** have a row for each month and a column for each item's code. Indexes must run on from year to year, unless `--restarts` is given. **The program can't tell when the wrong kind is used,** and then prints wrong figures with no warning.
+
+An index that runs on may have any base. An item needs one from the December before it enters the basket until it leaves. The file begins like this:
 
     month,bread,gas
     2023-12,100.0,131.5
     2024-01,100.4,128.0
 
+With `--restarts`, each cell is the item's price in that month, where its price in the December before that year is exactly 100. December's cell ends its own year: 105 in 2024-12 is 5% above 2023-12, and 102 in 2025-01 is 2% above 2024-12. An item needs cells only for the years in which it has a weight, and the file needs no row for the December before its first year.
+
 ## How it works
-**Linking.** A year's weights apply from the December before it. A twelve-month change has one leg up to December under the old weights, and one from December under the new. An item's contribution is its part of the first leg, plus its part of the second times the growth in the first (Ribe's method). The first month that can be shown is December of the first year that has both weights and the previous December's prices.
+**Linking.** A year's weights apply from the December before it. A twelve-month change has one leg up to December under the old weights, and one from December under the new. An item's contribution is its part of the first leg, plus its part of the second times the growth in the first (Ribe's method). The first month that can be shown is December of the first year that has both weights and the previous December's prices. With `--restarts`, it's December of the first year that has weights and whose January isn't earlier than the first month with any index, so a file that begins in 2023-12 or 2024-01 starts at 2024-12.
 
 **Groups.** All items start in one group. If, in any month shown, a branch or an item contributes `--large` or more one way while the rest of its group contributes that much the other way, the group is split. Then, while there are fewer than `--groups`, the branch that splits its group into the two most visible bands gets its own color. What's left of a branch is "Rest of" it, and what's left of the basket is "All other items".
 
@@ -63,8 +68,9 @@ Given each item's path and contribution, these are proved for every run that fin
 The proofs stop before anything is turned into pixels or text. These are only tested:
 - Reading the files and the options, taking names that look the same for one name, the defaults, and saving the chart whole and never over an input.
 - The items' contributions, which are worked out in floating point and kept to a billionth of a point. On generated data, their sum is compared with a textbook chain-linked index, and each with what its item added to that index month by month.
+- That the same prices give the same figures, whether their indexes run on or restart. Tests write generated prices and the example's both ways, and compare the whole table and chart.
 - Which branches get the spare colors, that the colors look different, and the groups' order.
-- The printed table. On generated trees, a test finds each column's items from its name and the line under the table alone. It checks that every item is in one column, that the figures are those items' sums, and that no column hides opposite movements. A script adds up the rows for 2,000 items over 50 years.
+- The printed table. On generated trees, a test finds each column's items from its name and the line under the table alone. It checks that every item is in one column, that the figures are those items' sums, and that no column hides opposite movements. A script adds up the rows for 2,000 items over 50 years, with and without `--restarts`.
 - The chart. Tests read the SVG back by its own scale, and compare every bar, the line, the labels and their colors, the months, the years and the marks for new weights with the table. The legend and the style are compared with example/two_months.svg. The width of text is estimated, and not measured in any font, so a long name in very wide letters can be cut off at the right edge.
 
 Overflow, indexes and each function's preconditions are checked at run time where they aren't proved, and would stop the run. Nothing checks for two names that differ only in look-alike letters, such as a Latin and a Cyrillic o.

@@ -28,6 +28,7 @@ pub spec fn Change.exact_contribution(self, items: [Item]) -> Int {
 
 pub type Problem =
   | too_short
+  | no_whole_year
   | no_weights(year: Int)
   | no_index(code: Text, month: YearMonth)
   | out_of_range(month: YearMonth)
@@ -36,6 +37,7 @@ pub Problem is Shown {
   fn text(self) -> LogLine {
     match self {
       :too_short => "the prices must cover a weighted year, from one December to the next"
+      :no_whole_year => "the prices must cover a weighted year from January to December"
       :no_weights(year) => "the basket has no weights for {year}"
       :no_index(code, month) => "the prices have no index for {code} in {month}"
       :out_of_range(month) => "the numbers for {month} are too large or too small to work with"
@@ -45,9 +47,10 @@ pub Problem is Shown {
 
 // The first month with a whole twelve months of linked index behind it, which is always a December.
 pub fn first_month(basket: Basket, prices: Prices) -> YearMonth {
-  linkable = basket.weights.keys().filter(year => year > prices.first.year)
-  first = YearMonth { year: linkable.min() else fail Problem.too_short, month: 12 }
-  if first > prices.last { fail Problem.too_short }
+  problem = if prices.restarts { Problem.no_whole_year } else { Problem.too_short }
+  linkable = basket.weights.keys().filter(year => prices.starts_in_time_for(year))
+  first = YearMonth { year: linkable.min() else fail problem, month: 12 }
+  if first > prices.last { fail problem }
   first
 }
 
@@ -90,8 +93,9 @@ fn costs(basket: Basket, prices: Prices, year: Int, month: YearMonth) -> List<F6
   var by_item = List.filled(weights.size, 0.0)
   for item, weight in weights {
     if weight == 0.0 { continue }
-    base_index = prices.index(item, base) else fail Problem.no_index(basket.codes[item], base)
-    index = prices.index(item, month) else fail Problem.no_index(basket.codes[item], month)
+    base_index =
+      prices.index_in(year, item, base) else fail Problem.no_index(basket.codes[item], base)
+    index = prices.index_in(year, item, month) else fail Problem.no_index(basket.codes[item], month)
     by_item[item] = weight * (index / base_index)
   }
 

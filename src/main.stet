@@ -15,6 +15,7 @@ import ./report
 data Options {
   basket: cli.File,        // a CSV file with the columns code, path and one for each year's weights
   prices: cli.File,        // a CSV file with the columns month and one for each code's index
+  restarts: Bool,          // the indexes restart each year, with the December before as 100
   out: cli.File?,          // save the chart in this SVG file
   from: YearMonth?,        // the first month to show, such as 2021-01
   to: YearMonth?,          // the last month to show
@@ -61,7 +62,7 @@ fn work_out(options: Options) -> Breakdown {
   basket_text = read(options.basket)
   prices_text = read(options.prices)
   goods = basket.parse(basket_text) catch e { fail Failure.bad_data("in the basket, {e}") }
-  indexes = prices.parse(prices_text, goods.codes) catch e {
+  indexes = prices.parse(prices_text, goods.codes, options.restarts) catch e {
     fail Failure.bad_data("in the prices, {e}")
   }
 

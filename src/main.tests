@@ -461,6 +461,14 @@ test "with --restarts, prices that end before the first December are refused" wi
   })
 }
 
+test "with --restarts too, the year 0000 can't be linked, and is skipped" with scenarios {
+  indexes = "month,a\n0000-01,101\n0000-12,102\n0001-12,103"
+  with_tool(() => {
+    expect run_with("code,path,0000,0001\na,A,1,1", indexes, "--restarts")
+      == CommandResult { stdout: "Month    Headline     A\n0001-12      3.00  3.00\n" }
+  })
+}
+
 test "with --restarts, a blank cell is refused just if the month shown needs it" with scenarios {
   (shown, needed) = each(
     ("2024-12", "2024-12"),

@@ -11,6 +11,7 @@ import ./sheet { Sheet }
 pub type Prices {
   pub readonly first: YearMonth,
   pub readonly last: YearMonth,
+  pub readonly restarts: Bool,          // each year's indexes have the December before as 100
   indexes: Map<YearMonth, List<F64?>>,  // by month, and then by item
 }
 
@@ -36,11 +37,25 @@ pub Problem is Shown {
   }
 }
 
-pub fn Prices.index(self, item: Item, month: YearMonth) -> F64? { (try @indexes.get(month))[item] }
+// Whether the data starts early enough to link a year.
+pub fn Prices.starts_in_time_for(self, year: Int) -> Bool {
+  // The year 0000 has no December before it to be linked at.
+  if @restarts { year > 0 and @first <= YearMonth { year, month: 1 } } else { @first.year < year }
+}
+
+// An item's index in a month of `year`, or in the December before, on the scale of that year. If
+// indexes restart, that December's cell won't do, since it's on the scale of the year that it ends.
+pub fn Prices.index_in(self, year: Int, item: Item, month: YearMonth) -> F64? {
+  require month.year == year or (month.year + 1 == year and month.month == 12)
+
+  if @restarts and month.year < year { 100.0 } else { @index(item, month) }
+}
+
+fn Prices.index(self, item: Item, month: YearMonth) -> F64? { (try @indexes.get(month))[item] }
 
 // Reads the columns that `codes` name. Published tables also have columns for whole branches, so
 // other columns are ignored.
-pub fn parse(text: Str, codes: [Text]) -> Prices {
+pub fn parse(text: Str, codes: [Text], restarts: Bool = false) -> Prices {
   var rows = Sheet(text)
   columns = find_columns(rows, codes)
 
@@ -54,7 +69,7 @@ pub fn parse(text: Str, codes: [Text]) -> Prices {
 
   months = indexes.keys().sorted()
   first = months.first_where(month => has_any_index(indexes[month])) else fail Problem.no_months
-  Prices { first, last: months[months.size - 1], indexes }
+  Prices { first, last: months[months.size - 1], restarts, indexes }
 }
 
 fn has_any_index(row: [F64?]) -> Bool { row.any(index => index is not none) }

@@ -31,14 +31,22 @@ usual_ms=$((($(date +%s%N) - started) / 1000000))
 [ "$(tail -n 1 chart.svg)" = "</svg>" ]
 
 # Adds up the figures as they were printed, in whole hundredths.
-awk '/^[0-9]+-[0-9]+ / {
-  rows++
-  gsub(/\./, "")
-  sum = 0
-  for (column = 3; column <= NF; column++) sum += $column
-  if (sum != $2 + 0) { print "this row does not add up: " $0; exit 1 }
+check_sums() {
+  awk '/^[0-9]+-[0-9]+ / {
+    rows++
+    gsub(/\./, "")
+    sum = 0
+    for (column = 3; column <= NF; column++) sum += $column
+    if (sum != $2 + 0) { print "this row does not add up: " $0; exit 1 }
+  }
+  END { if (rows != 589) { print "checked " rows " rows of 589"; exit 1 } }' table
 }
-END { if (rows != 589) { print "checked " rows " rows of 589"; exit 1 } }' table
+
+check_sums
+
+# Read as indexes that restart, the same cells are other prices, whose rows must add up too.
+"$PROGRAM" basket.csv prices.csv --restarts > table
+check_sums
 
 # Takes a factor and some options, and expects that run to need no more than that many times as long
 # as the usual one, so that the machine's speed doesn't matter.
