@@ -1,12 +1,7 @@
 # Notes
 
 ## Open questions
-- **Which month links the years?** The spec doesn't say. We use December, as Europe's harmonized index does. An index that links in January, or twice a year, would get a slightly different headline.
-- **At which prices are the weights measured?** We take a year's weights to be spending at the prices of the December before it, and don't update them from an earlier survey year.
-- **How large is a "large" opposite movement?** We chose 0.3 percentage points each way, in any one charted month. The user can change it.
-- **Should many small opposite movements open a group?** We say no, unless the tree gathers them. Twenty items at +0.2 and twenty at -0.2, all directly under Food, hide 4 points each way. Food can then stay in "All other items" while items at 0.24 get colors. We could instead open a group whenever its items' rises and falls each add up to a large movement. The example would then need about 13 groups, where it has 8.
-- **Should names with look-alike letters be refused?** "Food" with a Latin o and with a Cyrillic one are two branches that look the same, with no warning. Refusing words that mix alphabets would catch most, but would refuse some real names too.
-- **Can a name have a ">" in it?** We say no, since it always starts a new level. "Engine >2 l" is shown as "2 l", in a branch called "Engine", with no warning. Splitting only at a ">" between spaces would allow it, but "Food>Milk" would then be one name.
+None.
 
 ## Rules that must always hold
 1. In every month, the printed contributions add up exactly to the printed headline, even across a change of weights.
@@ -24,7 +19,6 @@
 - The year 0000 is never shown, even with `--restarts`, since it has no December before it.
 - Rows may come in any order. Blank rows, and price columns that the basket doesn't name, are ignored.
 - The groups are the same in every month of one run, but depend on the months shown. So do their colors.
-- Small movements open a group only if a branch adds them up to a large one, or if together they offset a large one.
 - There are fewer groups than were asked for if no group has two parts that ever move.
 - Groups are listed, and stacked outward from zero, in the basket's order. "All other items" is last, and gray.
 - Up to 30 groups have colors that can be told apart. Later ones are closer, and after 120 they repeat.

@@ -32,11 +32,13 @@ That run's chart is [example/two_months.svg](example/two_months.svg).
 It exits with 1 if the data is wrong or doesn't cover the months, 2 for a bad option or an unreadable file, and 3 if the output can't be written.
 
 ## The two files
-The **basket** has a row for each item, with its place in the tree and its weight in each year. A `>` always starts a new level, and branches have no rows of their own. Weights may be on any scale, and a blank or 0 leaves the item out of that year.
+The **basket** has a row for each item, with its place in the tree and its weight in each year. Branches have no rows of their own. Weights may be on any scale, and a blank or 0 leaves the item out of that year.
 
     code,path,2024,2025
     bread,Food > Bread,30,28
     gas,Housing > Energy > Gas,45,51
+
+A `>` always starts a new level, so a name has to say "over 2 l", and not ">2 l". Names that differ in look-alike letters, such as a Latin and a Cyrillic o, are different names. There's no warning of either.
 
 The **prices** have a row for each month and a column for each item's code. Indexes must run on from year to year, unless `--restarts` is given. **The program can't tell when the wrong kind is used,** and then prints wrong figures with no warning.
 
@@ -49,9 +51,11 @@ An index that runs on may have any base. An item needs one from the December bef
 With `--restarts`, each cell is the item's price in that month, where its price in the December before that year is exactly 100. December's cell ends its own year: 105 in 2024-12 is 5% above 2023-12, and 102 in 2025-01 is 2% above 2024-12. An item needs cells only for the years in which it has a weight, and the file needs no row for the December before its first year.
 
 ## How it works
-**Linking.** A year's weights apply from the December before it. A twelve-month change has one leg up to December under the old weights, and one from December under the new. An item's contribution is its part of the first leg, plus its part of the second times the growth in the first (Ribe's method). The first month that can be shown is December of the first year that has both weights and the previous December's prices. With `--restarts`, it's December of the first year that has weights and whose January isn't earlier than the first month with any index, so a file that begins in 2023-12 or 2024-01 starts at 2024-12.
+**Linking.** December links the years. A year's weights apply from the December before it, and are taken to be spending at that December's prices. A twelve-month change has one leg up to December under the old weights, and one from December under the new. An item's contribution is its part of the first leg, plus its part of the second times the growth in the first (Ribe's method). The first month that can be shown is December of the first year that has both weights and the previous December's prices. With `--restarts`, it's December of the first year that has weights and whose January isn't earlier than the first month with any index, so a file that begins in 2023-12 or 2024-01 starts at 2024-12.
 
-**Groups.** All items start in one group. If, in any month shown, a branch or an item contributes `--large` or more one way while the rest of its group contributes that much the other way, the group is split. Then, while there are fewer than `--groups`, the branch that splits its group into the two most visible bands gets its own color. What's left of a branch is "Rest of" it, and what's left of the basket is "All other items".
+**Groups.** All items start in one group. If, in any month shown, a branch or an item contributes `--large` (0.3 points by default) or more one way while the rest of its group contributes that much the other way, the group is split. Then, while there are fewer than `--groups`, the branch that splits its group into the two most visible bands gets its own color. What's left of a branch is "Rest of" it, and what's left of the basket is "All other items".
+
+Many small opposite movements don't open a group unless the tree gathers them: a branch has to add them up to a large one, or together they have to offset a large one. So twenty items at +0.2 and twenty at -0.2, all directly under Food, can cancel from view. To see them, lower `--large` or add branches.
 
 **Rounding.** The headline is rounded by itself, with halves away from zero. Contributions are rounded down, and those that lost most are rounded up until they meet it.
 
@@ -73,4 +77,4 @@ The proofs stop before anything is turned into pixels or text. These are only te
 - The printed table. On generated trees, a test finds each column's items from its name and the line under the table alone. It checks that every item is in one column, that the figures are those items' sums, and that no column hides opposite movements. A script adds up the rows for 2,000 items over 50 years, with and without `--restarts`.
 - The chart. Tests read the SVG back by its own scale, and compare every bar, the line, the labels and their colors, the months, the years and the marks for new weights with the table. The legend and the style are compared with example/two_months.svg. The width of text is estimated, and not measured in any font, so a long name in very wide letters can be cut off at the right edge.
 
-Overflow, indexes and each function's preconditions are checked at run time where they aren't proved, and would stop the run. Nothing checks for two names that differ only in look-alike letters, such as a Latin and a Cyrillic o.
+Overflow, indexes and each function's preconditions are checked at run time where they aren't proved, and would stop the run.
