@@ -12,22 +12,29 @@ None.
 6. Bars stack above and below zero without covering each other, and no label covers another.
 7. The chart shows the same groups, months and amounts as the table, and each label has its band's color.
 8. The same prices give the same headline and contributions, whether their indexes run on, or restart and are read with `--restarts`. The rules above hold for both kinds.
+9. With `--own-groups`, every item is in exactly one column: the group that the file gives it, or a piece of that group.
+10. An own group's printed figure for a month, or the sum of its pieces', is the same whatever `--from`, `--to` and `--large` are.
+11. With the same file, an own group keeps its color and its place in the order, whatever the prices, the months shown, or the other groups that are opened.
 
 ## Other rules
 - A missing index or a year with no weights is refused if a month shown needs it. Nothing is filled in, and the latest months are never dropped in silence.
 - Empty years and months before the data starts are skipped. One that comes later is missing data, even if it's the December that the first year needs.
 - The year 0000 is never shown, even with `--restarts`, since it has no December before it.
 - Rows may come in any order. Blank rows, and price columns that the basket doesn't name, are ignored.
-- The groups are the same in every month of one run, but depend on the months shown. So do their colors.
+- The columns are the same in every month of one run. The groups that the program chooses, an own group's pieces, and the colors of both depend on the months shown.
 - There are fewer groups than were asked for if no group has two parts that ever move.
-- Groups are listed, and stacked outward from zero, in the basket's order. "All other items" is last, and gray.
-- Up to 30 groups have colors that can be told apart. Later ones are closer, and after 120 they repeat.
+- Without `--own-groups`, groups are listed, and stacked outward from zero, in the basket's order. "All other items" is last, and gray.
+- Up to 30 groups have colors that can be told apart. Later ones are closer, and after 120 they repeat, or after about 500 with `--own-groups`.
 - A name that occurs twice in the tree is shown with its whole path.
 - Names are one name if they differ only in the kind or number of spaces between words, in characters that can't be seen, or in how an accent was typed. It's shown as it was first spelled. Capitals and accents count, so "Food" and "food" are two branches.
 - A name is shown in quotes if it's "All items", "All other items" or "Headline", starts with "Rest of" or a quote, or has a semicolon. Quotes inside it are then doubled.
-- If two groups tie for being rounded up, the earlier one is. They tie if they'd lose the same to within a billionth of a point for each item in the basket, and at most a hundredth of a last digit.
+- If two groups, or two pieces of one, tie for being rounded up, the earlier one is. They tie if they'd lose the same to within a billionth of a point for each item in the basket, and at most a hundredth of a last digit.
 - Figures are rounded from billionths of a point, so one that's less than half a billionth short of a half counts as a half.
 - Bars and the line are drawn from unrounded figures. The labels have the table's figures.
 - An item that costs what it did a year ago can still contribute, if its price moved in between and the weights changed.
 - A month whose items move by more than nine billion points in all is refused, since its sums couldn't be held exactly.
 - The chart is saved whole or not at all, and never over an input.
+- The groups file's header is `group,path` or `group,path,color`, in that order and in either case. A path that only looks blank is the whole basket too, and one with a blank name in it is unknown.
+- A path is repeated even if both rows give it the same group. Colors that differ only in case are one color, which the chart writes in lower case.
+- A given color isn't judged, so it may be white, or close to another given one. An own group that takes the whole basket isn't gray unless the file says so.
+- The pieces of a very pale group are all darker than its color, and those of a very dark one are all lighter.
