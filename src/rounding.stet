@@ -16,12 +16,23 @@ pub spec fn is_nearest(steps: Int, amount: Int, step: Int) -> Bool {
   if amount > 0 { -step < error <= step } else { -step <= error < step }
 }
 
-// Returns each part in whole steps, by the largest remainder method: all are rounded down, and then
-// those that lost most are rounded up until the total is met. In a tie, the earlier one goes up.
-// Losses tie if they differ by no more than `noise`.
+// Returns each part in whole steps, so that they add up to their own total, rounded.
 pub fn apportion(parts: [Int], step: Int, noise: Size = 0) -> List<Int> {
   require step > 0
   claim is_nearest(result.sum(), parts.sum(), step)
+  claim result.size == parts.size
+  claim every at in 0..parts.size { -step < parts[at] - result[at] * step < step }
+
+  apportion_to(nearest(parts.sum(), step), parts, step, noise)
+}
+
+// Returns each part in whole steps, by the largest remainder method: all are rounded down, and then
+// those that lost most are rounded up until `total` is met. In a tie, the earlier one goes up.
+// Losses tie if they differ by no more than `noise`.
+pub fn apportion_to(total: Int, parts: [Int], step: Int, noise: Size = 0) -> List<Int> {
+  require step > 0
+  proved require -step < parts.sum() - total * step < step
+  claim result.sum() == total
   claim result.size == parts.size
   claim every at in 0..parts.size { -step < parts[at] - result[at] * step < step }
 
@@ -33,7 +44,6 @@ pub fn apportion(parts: [Int], step: Int, noise: Size = 0) -> List<Int> {
     remainders.push(part.floor_mod(step))
   }
 
-  total = nearest(parts.sum(), step)
   while steps.sum() < total {
     invariant steps.sum() <= total and steps.sum() * step + remainders.sum() == parts.sum()
     invariant every at in 0..parts.size {

@@ -26,3 +26,9 @@ test "losses tie if they're within the noise, but noise never blames what didn't
   expect apportion([32, 34, 34], 100, noise: 1) == [0, 1, 0]
   expect apportion([0, 5, 5], 10, noise: 9) == [0, 1, 0]
 }
+
+test "parts can meet a total that was rounded the far way" {
+  expect apportion_to(3, [10, 12, 10], 10) == [1, 1, 1]
+  expect apportion_to(4, [10, 12, 10], 10) == [1, 2, 1]
+  expect apportion_to(1, [29, 0, -11], 10) == [3, 0, -2]
+}
