@@ -4,7 +4,7 @@ import ./spelling
 
 pub data Title {
   name: Text,
-  contents: List<Text>,  // the branches in it, if it's what is left of a larger one
+  contents: List<Text>,  // the branches in it, if its name doesn't say which they are
   is_catch_all: Bool,    // whether it's what is left of the whole basket
 }
 
@@ -50,9 +50,11 @@ spec fn holds(basket: Basket, branch: Branch, group: [Item]) -> Bool {
 pub fn find_holder(basket: Basket, group: [Item]) -> Int? {
   claim if result is some(at) { holds(basket, basket.branches[at], group) }
 
-  basket.branches.find_last_where(
-    branch => group.all(item => basket.paths[item].first_items(branch.path.size) == branch.path)
-  )
+  basket.branches.find_last_where(branch => group.all(item => is_below(basket, item, branch)))
+}
+
+fn is_below(basket: Basket, item: Item, branch: Branch) -> Bool {
+  basket.paths[item].first_items(branch.path.size) == branch.path
 }
 
 pub fn title(basket: Basket, group: [Item]) -> Title {
@@ -67,6 +69,29 @@ pub fn title(basket: Basket, group: [Item]) -> Title {
   name = branch_name(basket, basket.branches[at])
   if is_among(basket.branches[at], members) { return whole(name) }
   Title { name: "Rest of {name}", contents: contents(basket, group), is_catch_all: false }
+}
+
+// Titles one of a team's own groups, or a piece of it. A group that isn't opened is its own piece.
+pub fn own_title(basket: Basket, group_name: Str, group: [Item], piece: [Item]) -> Title {
+  name = piece_name(basket, as_shown(group_name), group, piece)
+  parts = contents(basket, piece)
+  if parts is [only] and spelling.as_seen(only) == spelling.as_seen(name) { return whole(name) }
+  Title { name, contents: parts, is_catch_all: false }
+}
+
+fn piece_name(basket: Basket, group_name: Str, group: [Item], piece: [Item]) -> Text {
+  if piece.size == group.size { return group_name }
+  at = find_piece_holder(basket, group, piece) else return "Rest of {group_name}"
+
+  branch = basket.branches[at]
+  has_other_pieces = group.count(item => is_below(basket, item, branch)) > piece.size
+  "{group_name} > {if has_other_pieces { "Rest of " } else { "" }}{branch_name(basket, branch)}"
+}
+
+// Returns the position of the piece's branch, or none if it has no lower one than its group has.
+pub fn find_piece_holder(basket: Basket, group: [Item], piece: [Item]) -> Int? {
+  holder = find_holder(basket, piece)
+  if holder == find_holder(basket, group) { none } else { holder }
 }
 
 fn whole(name: Str) -> Title { Title { name, contents: [], is_catch_all: false } }
@@ -116,8 +141,11 @@ fn remove_all(edit set: Set<Item>, items: [Item]) {
 fn branch_name(basket: Basket, branch: Branch) -> Text {
   name = branch.path[branch.path.size - 1]
   is_shared = basket.branches.count(other => other.path.last() == name) > 1
-  shown = if is_shared { branch.path.join(" > ") } else { name }
-  if could_mislead(spelling.as_seen(shown)) { `"` + shown.replace(`"`, `""`) + `"` } else { shown }
+  as_shown(if is_shared { branch.path.join(" > ") } else { name })
+}
+
+fn as_shown(name: Str) -> Text {
+  if could_mislead(spelling.as_seen(name)) { `"` + name.replace(`"`, `""`) + `"` } else { name }
 }
 
 // Whether a name could pass for one that we make up, for two in a list, or for one in quotes.
