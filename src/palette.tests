@@ -26,3 +26,45 @@ test "up to thirty groups look unlike each other, the catch-all, the line and th
     for other in used[..at] { expect difference(one, other) > 0.07 }
   }
 }
+
+test "given colors are kept, and the usual ones are used unless they're too like a given one" {
+  expect own_colors([none, "#ffffff", none]) == ["#5aa469", "#ffffff", "#2f6497"]
+  expect own_colors([none, none, "#5aa470"]) == ["#2f6497", "#f2c14e", "#5aa470"]
+}
+
+fn expect_clear_colors(given: [Text?]) {
+  used = own_colors(given) + ["{ink}", "#ffffff"]
+  for at, code in given {
+    if code is not none {
+      expect used[at] == code
+    } else {
+      expect used.count(other => difference(used[at], other) <= 0.07) == 1
+    }
+  }
+}
+
+test "among thirty own groups, one without a color looks unlike all the others" (
+  given: [[u8; 3]?; 30],
+) {
+  expect_clear_colors(given.map(one => one.map(rgb => "#" + rgb.map(part => part.hex(2)).join(""))))
+}
+
+test "the same holds if a team gives the very colors that would have been picked" {
+  count = each(0, 11, 20, 29)
+  picked = each(all_colors, own_colors(List.filled(30, none)))
+  expect_clear_colors(List.filled_by(30, at => if at < 30 - count {
+    none
+  } else {
+    picked[29 - at]
+  }))
+}
+
+// No color is within 0.07 of two of these. So the line, the page and any 29 groups leave one clear.
+test "32 of the reserve colors are twice as far apart as they need be" {
+  var apart = List<Text>()
+  for code in reserve_colors().map(one => code_of(one)) {
+    if apart.all(other => difference(code, other) > 0.14) { apart.push(code) }
+  }
+
+  expect apart.size >= 32
+}
