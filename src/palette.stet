@@ -75,6 +75,34 @@ fn Spare.pick(edit self, at: Int) -> Text {
   @codes[at]
 }
 
+// Shades keep to this range of lightness, so that none is lost against the line or the page.
+const darkest = 0.34
+const lightest = 0.88
+const shade_gap = 0.12
+
+// A color for each piece of an own group. The shades are centered on its color if there's room.
+pub fn shades(code: Str, pieces: Int) -> List<Text> {
+  if pieces == 1 { return [code] }
+
+  (lightness, a, b) = parse(code).to_oklab()
+  gaps = F64(pieces - 1)
+  span = min(shade_gap * gaps, lightest - darkest)
+  first = max(min(lightness - span / 2.0, lightest - span), darkest)
+  List.filled_by(pieces, piece => {
+    // Darker and lighter ones take turns, so that neighbors differ however many there are.
+    rank = piece / 2 + piece % 2 * pieces.ceil_div(2)
+    code_of(shade(first + span * F64(rank) / gaps, a, b))
+  })
+}
+
+// A screen can't show a vivid hue at every lightness. Where it can't, the shade is made grayer,
+// since cutting it off would change its lightness and its hue.
+fn shade(lightness: F64, a: F64, b: F64) -> Color {
+  shown = colors.oklab(lightness, a, b)
+  is_true = distance(shown.to_oklab(), (lightness, a, b)) < 0.005
+  if is_true { shown } else { shade(lightness, 0.95 * a, 0.95 * b) }
+}
+
 fn parse(code: Str) -> Color { colors.parse(code) else panic("it's a color") }
 
 fn code_of(one: Color) -> Text { "#{one.red().hex(2)}{one.green().hex(2)}{one.blue().hex(2)}" }

@@ -32,6 +32,8 @@ test "given colors are kept, and the usual ones are used unless they're too like
   expect own_colors([none, none, "#5aa470"]) == ["#2f6497", "#f2c14e", "#5aa470"]
 }
 
+fn hex_of(rgb: [u8]) -> Text { "#" + rgb.map(part => part.hex(2)).join("") }
+
 fn expect_clear_colors(given: [Text?]) {
   used = own_colors(given) + ["{ink}", "#ffffff"]
   for at, code in given {
@@ -46,7 +48,7 @@ fn expect_clear_colors(given: [Text?]) {
 test "among thirty own groups, one without a color looks unlike all the others" (
   given: [[u8; 3]?; 30],
 ) {
-  expect_clear_colors(given.map(one => one.map(rgb => "#" + rgb.map(part => part.hex(2)).join(""))))
+  expect_clear_colors(given.map(one => one.map(rgb => hex_of(rgb))))
 }
 
 test "the same holds if a team gives the very colors that would have been picked" {
@@ -67,4 +69,40 @@ test "32 of the reserve colors are twice as far apart as they need be" {
   }
 
   expect apart.size >= 32
+}
+
+test "a group that isn't opened has its color exactly" {
+  code = each("#000000", "#e07b39", "#ffffff")
+  expect shades(code, 1) == [code]
+}
+
+fn expect_clear_shades(code: Str, pieces: Int) {
+  (used, base) = (shades(code, pieces), in_oklab(code))
+  expect used.size == pieces
+  for at, one in used {
+    for other in used[..at] + ["{ink}", "#ffffff"] { expect difference(one, other) > 0.07 }
+
+    // It has the same hue if it's on the way from gray to the group's color.
+    (_, a, b) = in_oklab(one)
+    expect a.hypot(b) + (a - base.1).hypot(b - base.2) < base.1.hypot(base.2) + 0.01
+  }
+
+  expect base.0 > 0.85 or used.any(one => in_oklab(one).0 > base.0 + 0.02)
+  expect base.0 < 0.37 or used.any(one => in_oklab(one).0 < base.0 - 0.02)
+}
+
+test "up to five pieces have their group's hue, and look unlike each other and the page" (
+  rgb: [u8; 3],
+) {
+  for pieces in 2..=5 { expect_clear_shades(hex_of(rgb), pieces) }
+}
+
+test "the same holds for the darkest, palest and most vivid colors" {
+  levels: List<u8> = [0, 8, 128, 247, 255]
+  expect_clear_shades(hex_of([each(levels), each(levels), each(levels)]), each(2..=5))
+}
+
+test "however many pieces there are, neighbors in the order look different" {
+  used = shades(each("#000000", "#e07b39", "#ffffe0"), each(6, 7, 50))
+  for at in 1..used.size { expect difference(used[at - 1], used[at]) > 0.07 }
 }
