@@ -4,13 +4,20 @@ import ./basket { Basket, Item }
 import ./grouping { Evidence, Group, times_in }
 import ./linking { Change }
 import ./naming { Title }
+import ./palette
 import ./points { Decimals, Nanopoints }
 import ./rounding
 
 pub data Settings { groups: Int, large: Nanopoints, decimals: Decimals } where large > 0
 
-// `titles`, and the lists in each row, are in the order of `groups`.
-pub data Breakdown { groups: List<Group>, titles: List<Title>, rows: List<Row>, decimals: Decimals }
+// `titles`, `colors` and the lists in each row, are in the order of `groups`.
+pub data Breakdown {
+  groups: List<Group>,
+  titles: List<Title>,
+  colors: List<Text>,
+  rows: List<Row>,
+  decimals: Decimals,
+}
 
 pub fn Breakdown.last_row(self) -> read Row { @rows[@rows.size - 1] }
 
@@ -62,10 +69,12 @@ pub fn explain(basket: Basket, changes: [Change], settings: Settings) -> Breakdo
   // The basket's order keeps relatives side by side, with the catch-all last.
   groups.sort_by_int(group => naming.find_holder(basket, group) else basket.branches.size)
 
+  titles = groups.map(group => naming.title(basket, group))
   step = points.last_digit(settings.decimals)
   Breakdown {
     groups,
-    titles: groups.map(group => naming.title(basket, group)),
+    titles,
+    colors: List.filled_by(titles.size, at => palette.color(titles[at], at)),
     rows: changes.map(change => Row.new(change, groups, step)),
     decimals: settings.decimals,
   }

@@ -116,7 +116,7 @@ fn bars(plot: Frame, breakdown: Breakdown) -> List<Html> {
   for group, title in breakdown.titles {
     pieces = List.filled_by(stacks.size, month => bar_piece(plot, month, stacks[month][group]))
     bands.push("""
-      <g fill="{palette.color(title, group)}"><title>{title.name}</title>
+      <g fill="{breakdown.colors[group]}"><title>{title.name}</title>
       {pieces}</g>
       """)
   }

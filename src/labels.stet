@@ -58,7 +58,7 @@ fn place(plot: Frame, breakdown: Breakdown) -> List<Label> {
     Label {
       name: breakdown.titles[group].name,
       figure: signed(row.printed[group], breakdown.decimals),
-      color: palette.color(breakdown.titles[group], group),
+      color: breakdown.colors[group],
       target: targets[group],
       y: heights[at],
     }
