@@ -4,6 +4,7 @@ import ./basket { Basket, Item }
 import ./grouping { Evidence, Group, times_in }
 import ./linking { Change }
 import ./naming { Title }
+import ./own_groups { OwnGroups }
 import ./palette
 import ./points { Decimals, Nanopoints }
 import ./rounding
@@ -80,20 +81,74 @@ pub fn explain(basket: Basket, changes: [Change], settings: Settings) -> Breakdo
   }
 }
 
+// Shows a team's own groups, so `settings.groups` has no say. In the result, each piece of an
+// opened group is a group.
+pub fn explain_own(
+  basket: Basket,
+  changes: [Change],
+  settings: Settings,
+  own: OwnGroups,
+) -> Breakdown {
+  require every change in changes { change.by_item.size == basket.codes.size }
+  require own.owners.size == basket.codes.size
+
+  evidence = Evidence { branches: basket.branches, changes, large: settings.large }
+  wholes = List.filled_by(own.names.size, group => own.items(group))
+  pieces = wholes.map(whole => pieces_of(basket, evidence, whole))
+
+  var titles = List<Title>(), colors = List<Text>()
+  own_colors = palette.own_colors(own.colors)
+  for at, whole in wholes {
+    titles += pieces[at].map(piece => naming.own_title(basket, own.names[at], whole, piece))
+    colors += palette.shades(own_colors[at], pieces[at].size)
+  }
+
+  step = points.last_digit(settings.decimals)
+  Breakdown {
+    groups: pieces.flat_map(group => group),
+    titles,
+    colors,
+    rows: changes.map(change => Row.new(change, wholes, step).opened(change, pieces, step)),
+    decimals: settings.decimals,
+  }
+}
+
+// They're in the basket's order, with the rest of the group last.
+fn pieces_of(basket: Basket, evidence: Evidence, whole: Group) -> List<Group> {
+  var pieces = evidence.open_up(whole)
+  pieces.sort_by_int(
+    piece => naming.find_piece_holder(basket, whole, piece) else basket.branches.size
+  )
+  pieces
+}
+
 fn Row.new(change: Change, groups: [Group], step: Nanopoints) -> Row {
   require step > 0
   proved require groups.sum(group => change.exact_contribution(group)) == change.by_item.sum()
   claim result.is_true_to(change, groups, step)
 
   exact = groups.map(group => change.contribution(group))
-
-  // Each item may be off by a nanopoint, which mustn't decide a tie. With many items and decimals,
-  // that would make ties of losses that are far apart, so there's a limit.
-  noise = min(change.by_item.size, step / 100)
   Row {
     month: change.month,
     exact,
-    printed: rounding.apportion(exact, step, noise),
+    printed: rounding.apportion(exact, step, noise(change, step)),
     printed_headline: rounding.nearest(change.headline(), step),
   }
 }
+
+// Puts each group's pieces in its place. They share out its printed figure, so that opening a group
+// changes nothing that was published.
+fn Row.opened(self, change: Change, pieces: [List<Group>], step: Nanopoints) -> Row {
+  var exact = List<Nanopoints>(), printed = List<Int>()
+  for at, figure in @printed {
+    amounts = pieces[at].map(piece => change.contribution(piece))
+    exact += amounts
+    printed += rounding.apportion_to(figure, amounts, step, noise(change, step))
+  }
+
+  Row { month: @month, exact, printed, printed_headline: @printed_headline }
+}
+
+// Each item may be off by a nanopoint, which mustn't decide a tie. With many items and decimals,
+// that would make ties of losses that are far apart, so there's a limit.
+fn noise(change: Change, step: Nanopoints) -> Size { min(change.by_item.size, step / 100) }

@@ -80,7 +80,7 @@ pub proof fn opposites_are_apart(
 }
 
 // Splits a group until none of its pieces hides large opposite movements.
-fn Evidence.open_up(self, group: Group) -> List<Group> {
+pub fn Evidence.open_up(self, group: Group) -> List<Group> {
   claim every item: Item {
     result.sum(piece => times_in(piece, item)) == times_in(group, item)
   }

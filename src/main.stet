@@ -7,22 +7,26 @@ import ./basket { Basket }
 import ./breakdown { Breakdown, Settings }
 import ./chart
 import ./linking
+import ./own_groups
 import ./points { Decimals }
 import ./prices { Prices }
 import ./report
 
 // Splits each twelve-month price change into the contributions of spending groups.
 data Options {
-  basket: cli.File,        // a CSV file with the columns code, path and one for each year's weights
-  prices: cli.File,        // a CSV file with the columns month and one for each code's index
-  restarts: Bool,          // the indexes restart each year, with the December before as 100
-  out: cli.File?,          // save the chart in this SVG file
-  from: YearMonth?,        // the first month to show, such as 2021-01
-  to: YearMonth?,          // the last month to show
-  groups: GroupCount = 8,  // how many groups to show, unless opposite movements need more
+  basket: cli.File,  // a CSV file with the columns code, path and one for each year's weights
+  prices: cli.File,  // a CSV file with the columns month and one for each code's index
+  restarts: Bool,    // the indexes restart each year, with the December before as 100
+  out: cli.File?,    // save the chart in this SVG file
+  from: YearMonth?,  // the first month to show, such as 2021-01
+  to: YearMonth?,    // the last month to show
+  // how many groups to show, unless opposite movements need more (8 by default)
+  groups: GroupCount?,
+  // show the groups in this CSV file, with the columns group, path and color
+  own_groups: cli.File?,
   large: Threshold?,       // open a group that hides this many points each way (0.3 by default)
   decimals: Decimals = 2,  // how many decimal places to print
-}
+} where groups is none or own_groups is none, "--groups can't be used with --own-groups"
 
 type GroupCount = Int where it >= 1, "must be at least 1"
 type Points = Decimal(9)
@@ -31,12 +35,16 @@ type Threshold = Points where it > 0, "must be above 0"
 // As the field's own default, --help would show this with all nine decimals.
 const default_large: Threshold = 0.3
 
+// As the field's own default, this would hide whether --groups was given.
+const default_groups = 8
+
 Options is cli.Cli {
   basket as "BASKET",
   prices as "PRICES",
   out as "-o --out FILE",
   from as "--from MONTH",
   to as "--to MONTH",
+  own_groups as "--own-groups FILE",
   large as "--large POINTS"
 }
 
@@ -61,6 +69,7 @@ fn months_to_show(options: Options, goods: Basket, indexes: Prices) -> List<Year
 fn work_out(options: Options) -> Breakdown {
   basket_text = read(options.basket)
   prices_text = read(options.prices)
+  groups_text = options.own_groups.map(file => read(file))
   goods = basket.parse(basket_text) catch e { fail Failure.bad_data("in the basket, {e}") }
   indexes = prices.parse(prices_text, goods.codes, options.restarts) catch e {
     fail Failure.bad_data("in the prices, {e}")
@@ -72,16 +81,20 @@ fn work_out(options: Options) -> Breakdown {
   }
 
   settings = Settings {
-    groups: options.groups,
+    groups: options.groups else default_groups,
     large: (options.large else default_large).units,
     decimals: options.decimals,
   }
 
-  breakdown.explain(goods, changes, settings)
+  text = groups_text else return breakdown.explain(goods, changes, settings)
+  own = own_groups.parse(text, goods) catch e { fail Failure.bad_data("in the groups, {e}") }
+  breakdown.explain_own(goods, changes, settings, own)
 }
 
 fn save_chart(options: Options, out: Path, figures: Breakdown) {
-  for input in [options.basket.path(), options.prices.path()] {
+  var inputs: List<Path> = [options.basket.path(), options.prices.path()]
+  if options.own_groups is some(file) { inputs.push(file.path()) }
+  for input in inputs {
     is_input = io.is_same_file(out, input) catch e { fail Failure.write_failed("{e}") }
     if is_input { fail Failure.bad_file("--out names one of the inputs") }
   }

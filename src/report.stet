@@ -1,4 +1,4 @@
-// The breakdown as plain text: a row for each month, and then what the leftover groups hold.
+// The breakdown as plain text: a row for each month, and then what the groups hold.
 import printf
 import unicode
 import unicode/wrapping
