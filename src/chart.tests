@@ -1,5 +1,6 @@
 import ./chart_reader { Chart, Point, read_chart }
 import ./helpers { basket_of, breakdown_of, changes_of, tenth }
+import ./own_groups
 import ./report
 import ./table_reader { Table, number, read_table }
 
@@ -214,6 +215,14 @@ type Wanted = Int where 1 <= it <= 5
 
 test "the chart shows what the table says" (months: Months, groups: Wanted) {
   expect_agreement(figures_of(months.map(month => month.map(amount => Int(amount))), groups))
+}
+
+test "the chart of a team's own groups shows what the table says" (months: Months) {
+  tree = basket_of(goods)
+  own = own_groups.parse("group,path,color\nTea,Food > Tea,\nCore,,#2f6497", tree)
+  changes = changes_of(months.map(month => month.map(amount => Int(amount))))
+  settings = breakdown.Settings { groups: 8, large: tenth, decimals: 1 }
+  expect_agreement(breakdown.explain_own(tree, changes, settings, own))
 }
 
 // Each item swings above and below zero at its own pace.

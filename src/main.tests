@@ -4,6 +4,7 @@ import server/scenarios {
 }
 import ./chart_reader { read_chart }
 import ./helpers { month }
+import ./palette
 import ./table_reader { last_digits, number, read_table }
 
 const basket_csv = """
@@ -635,6 +636,89 @@ test "the groups must be readable, and the chart never replaces them" with scena
     expect run_own(three_groups, all_rising, "-o ./groups")
       == refusal("--out names one of the inputs", exit_code: 2)
     expect read_file("groups") == three_groups
+  })
+}
+
+const example_groups: [u8] = embed "../example/groups.csv"
+
+// Teams publish the colors that the program picks too, so a later version mustn't change them.
+table Published | title: Text | color: Text {
+  food          | "Food"      | "#5aa469"
+  energy        | "Energy"    | "#e07b39"
+  goods         | "Goods"     | "#2f6497"
+  services      | "Services"  | "#8663ad"
+}
+
+fn Published.has_column(self, name: Str) -> Bool {
+  name.trim_prefix("Rest of ").cut_text(" > ").0 == @title
+}
+
+// Returns each month's figure for each of the example's own groups, in hundredths. Also expects
+// that the chart has the table's columns, and each group its usual place and color.
+fn release(options: Str, columns: Int) -> Map<time.YearMonth, List<Int>> {
+  write_file("groups", example_groups)
+  (stdout, svg) = table_and_chart(
+    example_basket.utf8_lossy(),
+    example_prices.utf8_lossy(),
+    "--own-groups groups {options}",
+  )
+  (printed, bands) = (read_table(stdout), read_chart(svg else panic("it was saved")).bands())
+  expect printed.names.size == columns and bands.map(band => band.name) == printed.names
+  expect Published.all.flat_map(group => printed.names.filter(name => group.has_column(name)))
+    == printed.names
+  for group in Published.all {
+    used = bands.filter(band => group.has_column(band.name)).map(band => band.color)
+    expect used == palette.shades(group.color, used.size)
+  }
+
+  Map.of(printed.rows, row => {
+    var sums = List.filled(Published.all.size, 0)
+    for at, name in printed.names {
+      owner = Published.all.find_where(group => group.has_column(name)) else panic("it has a group")
+      sums[owner] += last_digits(row.figures[at], 2)
+    }
+
+    expect sums.sum() == last_digits(row.headline, 2)
+    (row.month, sums)
+  })
+}
+
+test "every release gives an own group the same figures, place and color" with scenarios {
+  (options, columns) =
+    each(("", 5), ("--large 0.08", 13), ("--from 2023-12 --to 2024-01", 4), ("--from 2026-07", 5))
+  with_tool(() => {
+    whole = release("--large 5", columns: 4)
+    for when, figures in release(options, columns) { expect figures == whole[when] }
+  })
+}
+
+test "the example's own groups are the same when its indexes restart" with scenarios {
+  options = "--own-groups groups {each("", "--decimals 6 --large 0.05")}"
+  (weights, running) = (example_basket.utf8_lossy(), example_prices.utf8_lossy())
+  with_tool(() => {
+    write_file("groups", example_groups)
+    expect table_and_chart(weights, restated_each_year(running), "--restarts {options}")
+      == table_and_chart(weights, running, options)
+  })
+}
+
+test "of an own group's pieces that lose the same, the first is rounded up" with scenarios {
+  goods = "code,path,2024\na,A,1\nb,B,1\nc,C,1"
+  indexes = "month,a,b,c\n2023-12,100,100,100\n2024-12,104,95,100"
+  with_tool(() => {
+    write_file("groups", "group,path\nCore,\nC,C")
+    expect read_table(run_with(goods, indexes, "--own-groups groups").stdout).rows[0].figures
+      == ["1.34", "-1.67", "0.00"]
+  })
+}
+
+test "damaged groups give a table or a refusal" (position: u8, new_byte: Ascii?) with scenarios {
+  var input = concat(["group,path,color\nFood,Food,#5aa469\nGas,Housing > Home energy,\nCore,,"])
+  at = Int(position) % input.size
+  if new_byte is some(byte) { input[at] = byte } else { input.truncate(at) }
+  with_tool(() => {
+    outcome = run_own(input.utf8_lossy(), petrol_falling)
+    expect outcome.exit_code == if outcome.stdout.is_empty() { 1 } else { 0 }
   })
 }
 

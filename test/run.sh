@@ -69,6 +69,21 @@ for groups in 200 2000; do
   done
 done
 
+# Takes a number of own groups and some options, and deals the items out among those groups.
+run_own() {
+  awk -F, -v count="$1" '{ print NR == 1 ? "group,path" : "Own " NR % count "," $2 }' \
+    basket.csv > groups.csv
+  shift
+  run_within 50 --own-groups groups.csv --out chart.svg "$@"
+}
+
+run_own 30 --large 0.02
+[ "$(grep '^2025-12 ' table | wc -w)" -gt 32 ]
+check_sums
+
+run_own 2000
+[ "$(grep '^2025-12 ' table | wc -w)" -eq 2002 ]
+
 # An input is refused as the output under any other name too.
 ln -s basket.csv symbolic.svg
 ln prices.csv hard.svg
