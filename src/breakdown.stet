@@ -37,12 +37,13 @@ spec fn Row.is_true_to(self, change: Change, groups: [Group], step: Int) -> Bool
   @month == change.month
     and rounding.is_nearest(@printed_headline, change.by_item.sum(), step)
     and @exact.sum() == change.by_item.sum()
-    and @exact.size == groups.size
-    and @printed.size == groups.size
-    and every at, group in groups {
-      @exact[at] == change.exact_contribution(group)
-        and -step < @exact[at] - @printed[at] * step < step
-    }
+    and are_near(@exact, @printed, change, groups, step)
+}
+
+spec fn are_near(exact: [Int], printed: [Int], change: Change, groups: [Group], step: Int) -> Bool {
+  exact.size == groups.size and printed.size == groups.size and every at, group in groups {
+    exact[at] == change.exact_contribution(group) and -step < exact[at] - printed[at] * step < step
+  }
 }
 
 pub fn explain(basket: Basket, changes: [Change], settings: Settings) -> Breakdown {
@@ -91,35 +92,143 @@ pub fn explain_own(
 ) -> Breakdown {
   require every change in changes { change.by_item.size == basket.codes.size }
   require own.owners.size == basket.codes.size
-
-  evidence = Evidence { branches: basket.branches, changes, large: settings.large }
-  wholes = List.filled_by(own.names.size, group => own.items(group))
-  pieces = wholes.map(whole => pieces_of(basket, evidence, whole))
-
-  var titles = List<Title>(), colors = List<Text>()
-  own_colors = palette.own_colors(own.colors)
-  for at, whole in wholes {
-    titles += pieces[at].map(piece => naming.own_title(basket, own.names[at], whole, piece))
-    colors += palette.shades(own_colors[at], pieces[at].size)
+  claim every item in 0..basket.codes.size {
+    result.groups.sum(group => times_in(group, item)) == 1
   }
 
+  claim every group in result.groups {
+    Evidence { branches: basket.branches, changes, large: settings.large }.hides_nothing(group)
+  }
+
+  claim result.decimals == settings.decimals and result.rows.size == changes.size
+  claim every at, row in result.rows {
+    row.is_true_to(changes[at], result.groups, points.last_digit(settings.decimals))
+  }
+
+  claim are_titles_of(result.titles, basket, result.groups)
+
+  // Each group's pieces take its place, hold its items, and add up to the figure that it has
+  // when all are whole. That depends on neither the other months nor `settings.large`.
+  claim any pieces: List<List<Group>> {
+    result.groups == pieces.flat_map(group => group)
+      and are_pieces_of(pieces, own)
+      and every at, row in result.rows {
+        share_out(
+          row.printed,
+          pieces,
+          Row.new(changes[at], own.members(), points.last_digit(settings.decimals)).printed,
+        )
+      }
+  }
+
+  evidence = Evidence { branches: basket.branches, changes, large: settings.large }
+  wholes = own.members()
+  pieces = open_each(basket, evidence, wholes)
+  prove are_pieces_of(pieces, own)
+
   step = points.last_digit(settings.decimals)
+  rows = changes.map(change => Row.new(change, wholes, step).opened(change, pieces, step))
+  prove every at, row in rows {
+    share_out(row.printed, pieces, Row.new(changes[at], wholes, step).printed)
+  }
+
   Breakdown {
-    groups: pieces.flat_map(group => group),
-    titles,
-    colors,
-    rows: changes.map(change => Row.new(change, wholes, step).opened(change, pieces, step)),
+    groups: side_by_side(pieces),
+    titles: piece_titles(basket, own.names, wholes, pieces),
+    colors: piece_colors(own.colors, pieces),
+    rows,
     decimals: settings.decimals,
   }
 }
 
+spec fn are_pieces_of(pieces: [List<Group>], own: OwnGroups) -> Bool {
+  pieces.size == own.names.size and every at, group in pieces {
+    every item: Item {
+      group.sum(piece => times_in(piece, item)) == Int(own.owners.get(item) == at)
+    }
+  }
+}
+
+// The pieces of the first groups add up to those groups' figures, however many groups are taken.
+spec fn share_out(printed: [Int], pieces: [List<Group>], figures: [Int]) -> Bool {
+  figures.size == pieces.size and every count in 0..=pieces.size {
+    columns = pieces[..count].flat_map(group => group).size
+    columns <= printed.size and printed[..columns].sum() == figures[..count].sum()
+  }
+}
+
+// Returns each group's pieces.
+fn open_each(basket: Basket, evidence: Evidence, wholes: [Group]) -> List<List<Group>> {
+  claim result.size == wholes.size
+  claim every at, pieces in result { pieces == pieces_of(basket, evidence, wholes[at]) }
+  claim every item: Item {
+    result.sum(group => group.sum(piece => times_in(piece, item)))
+      == wholes.sum(group => times_in(group, item))
+  }
+
+  claim every change in evidence.changes {
+    result.sum(group => group.sum(piece => change.exact_contribution(piece)))
+      == wholes.sum(group => change.exact_contribution(group))
+  }
+
+  wholes.map(whole => pieces_of(basket, evidence, whole))
+}
+
 // They're in the basket's order, with the rest of the group last.
 fn pieces_of(basket: Basket, evidence: Evidence, whole: Group) -> List<Group> {
+  claim every item: Item {
+    result.sum(piece => times_in(piece, item)) == times_in(whole, item)
+  }
+
+  claim every change in evidence.changes {
+    result.sum(piece => change.exact_contribution(piece)) == change.exact_contribution(whole)
+  }
+
+  claim every piece in result { evidence.hides_nothing(piece) }
+
   var pieces = evidence.open_up(whole)
   pieces.sort_by_int(
     piece => naming.find_piece_holder(basket, whole, piece) else basket.branches.size
   )
   pieces
+}
+
+fn side_by_side(pieces: [List<Group>]) -> List<Group> {
+  claim identical(result, pieces.flat_map(group => group))
+  claim every item: Item {
+    result.sum(piece => times_in(piece, item))
+      == pieces.sum(group => group.sum(piece => times_in(piece, item)))
+  }
+
+  pieces.flat_map(group => group)
+}
+
+fn piece_titles(
+  basket: Basket,
+  names: [Text],
+  wholes: [Group],
+  pieces: [List<Group>],
+) -> List<Title> {
+  claim are_titles_of(result, basket, pieces.flat_map(group => group))
+
+  var titles = List<Title>()
+  for at, of_group in pieces {
+    invariant are_titles_of(titles, basket, pieces[..at].flat_map(group => group))
+
+    titles += of_group.map(piece => naming.own_title(basket, names[at], wholes[at], piece))
+  }
+
+  titles
+}
+
+spec fn are_titles_of(titles: [Title], basket: Basket, pieces: [Group]) -> Bool {
+  titles.size == pieces.size and every at, title in titles { title.lists_own(basket, pieces[at]) }
+}
+
+fn piece_colors(given: [Text?], pieces: [List<Group>]) -> List<Text> {
+  var colors = List<Text>()
+  for at, color in palette.own_colors(given) { colors += palette.shades(color, pieces[at].size) }
+  colors
 }
 
 fn Row.new(change: Change, groups: [Group], step: Nanopoints) -> Row {
@@ -139,8 +248,25 @@ fn Row.new(change: Change, groups: [Group], step: Nanopoints) -> Row {
 // Puts each group's pieces in its place. They share out its printed figure, so that opening a group
 // changes nothing that was published.
 fn Row.opened(self, change: Change, pieces: [List<Group>], step: Nanopoints) -> Row {
+  require step > 0
+  proved require @printed.size == pieces.size and every at, figure in @printed {
+    -step < pieces[at].sum(piece => change.exact_contribution(piece)) - figure * step < step
+  }
+
+  claim result.month == @month and result.printed_headline == @printed_headline
+  claim result.exact.sum()
+    == pieces.sum(group => group.sum(piece => change.exact_contribution(piece)))
+  claim are_near(result.exact, result.printed, change, pieces.flat_map(group => group), step)
+  claim share_out(result.printed, pieces, @printed)
+
   var exact = List<Nanopoints>(), printed = List<Int>()
   for at, figure in @printed {
+    invariant printed.sum() == @printed[..at].sum()
+    invariant exact.sum()
+      == pieces[..at].sum(group => group.sum(piece => change.exact_contribution(piece)))
+    invariant are_near(exact, printed, change, pieces[..at].flat_map(group => group), step)
+    invariant share_out(printed, pieces[..at], @printed[..at])
+
     amounts = pieces[at].map(piece => change.contribution(piece))
     exact += amounts
     printed += rounding.apportion_to(figure, amounts, step, noise(change, step))

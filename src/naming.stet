@@ -25,6 +25,14 @@ pub spec fn Title.describes(self, basket: Basket, group: [Item]) -> Bool {
     }
 }
 
+// An own group or piece lists its branches, unless it's just one, whose name looks like its own.
+pub spec fn Title.lists_own(self, basket: Basket, piece: [Item]) -> Bool {
+  lists(basket, @contents, piece)
+    or (@contents.is_empty() and any only: Text {
+      lists(basket, [only], piece) and spelling.as_seen(only) == spelling.as_seen(@name)
+    })
+}
+
 spec fn lists(basket: Basket, names: [Text], group: [Item]) -> Bool {
   any parts: List<Branch> {
     make_up(basket, parts, group) and names.size == parts.size and every at, part in parts {
@@ -73,6 +81,8 @@ pub fn title(basket: Basket, group: [Item]) -> Title {
 
 // Titles one of a team's own groups, or a piece of it. A group that isn't opened is its own piece.
 pub fn own_title(basket: Basket, group_name: Str, group: [Item], piece: [Item]) -> Title {
+  claim result.lists_own(basket, piece)
+
   name = piece_name(basket, as_shown(group_name), group, piece)
   parts = contents(basket, piece)
   if parts is [only] and spelling.as_seen(only) == spelling.as_seen(name) { return whole(name) }

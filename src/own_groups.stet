@@ -5,6 +5,8 @@
 //     Energy,Transport > Motor fuel,
 //     Core,,
 import ./basket { Basket, Item }
+import ./grouping { Group, times_in }
+import ./linking { Change }
 import ./sheet { Sheet }
 import ./spelling { Spellings }
 
@@ -14,9 +16,45 @@ pub type OwnGroups {
   pub readonly colors: List<Text?>,  // by group, where the file gives one
   pub readonly owners: List<Int>,    // each item's group
 }
+  claim @colors.size == @names.size
+  claim every owner in @owners { 0 <= owner < @names.size }
 
-pub fn OwnGroups.items(self, group: Int) -> List<Item> {
-  List.filled_by(@owners.size, item => item).filter(item => @owners[item] == group)
+// Each group's items.
+pub fn OwnGroups.members(self) -> List<Group> {
+  claim result.size == @names.size
+  claim every at, group in result {
+    every item: Item { times_in(group, item) == Int(@owners.get(item) == at) }
+  }
+
+  claim every item in 0..@owners.size { result.sum(group => times_in(group, item)) == 1 }
+  claim every change: Change {
+    if change.by_item.size == @owners.size {
+      result.sum(group => change.exact_contribution(group)) == change.by_item.sum()
+    }
+  }
+
+  var groups = List.filled(@names.size, List<Item>())
+  for next, owner in @owners {
+    invariant every at, group in groups {
+      every item: Item {
+        times_in(group, item) == Int(item < next and @owners.get(item) == at)
+      }
+    }
+
+    invariant every item: Item {
+      groups.sum(group => times_in(group, item)) == Int(0 <= item < next)
+    }
+
+    invariant every change: Change {
+      if change.by_item.size == @owners.size {
+        groups.sum(group => change.exact_contribution(group)) == change.by_item[..next].sum()
+      }
+    }
+
+    groups[owner].push(next)
+  }
+
+  groups
 }
 
 pub type Problem =
@@ -64,6 +102,9 @@ pub fn parse(text: Str, basket: Basket) -> OwnGroups {
   var spellings = Spellings(), positions = Map<Text, Int>(), colors = Map<Text, Text>()
   var by_path = Map<List<Text>, Int>()
   while rows.next() {
+    invariant every _, group in positions { 0 <= group < positions.size }
+    invariant every _, group in by_path { 0 <= group < positions.size }
+
     line = rows.line()
     name = spellings.settle(rows.cell(0)) else fail Problem.blank_name(line)
     if rows.cell(0).has('>') { fail Problem.name_has_level(line, name) }
@@ -108,6 +149,17 @@ fn give_color(edit colors: Map<Text, Text>, name: Str, color: Str, line: Int) {
 }
 
 fn find_owners(basket: Basket, by_path: Map<List<Text>, Int>) -> List<Int> {
+  claim if succeeds {
+    result.size == basket.codes.size
+      and every item, owner in result { find_owner(basket.paths[item], by_path) == owner }
+  }
+
+  claim if succeeds {
+    every owner in result {
+      any _, group in by_path { group == owner }
+    }
+  }
+
   List.filled_by(basket.codes.size, item => {
     find_owner(basket.paths[item], by_path) else fail Problem.not_covered(basket.codes[item])
   })
@@ -115,6 +167,16 @@ fn find_owners(basket: Basket, by_path: Map<List<Text>, Int>) -> List<Int> {
 
 // An item goes by the longest path that covers it.
 fn find_owner(path: [Text], by_path: Map<List<Text>, Int>) -> Int? {
+  claim if result is some(owner) {
+    any _, group in by_path { group == owner }
+  }
+
+  claim (result is none) == every depth in 0..=path.size { not by_path.has(path[..depth]) }
+  claim every depth in 0..=path.size {
+    is_longest = every longer in depth + 1..=path.size { not by_path.has(path[..longer]) }
+    if is_longest and by_path.has(path[..depth]) { result == by_path.get(path[..depth]) }
+  }
+
   for depth in reverse 0..path.size + 1 {
     if by_path.get(path[..depth]) is some(group) { return group }
   }

@@ -21,7 +21,7 @@ test "groups are in the order in which they're first named, and any row may give
     Energy,Home > Home energy > Gas,#e07b39
     """)
   expect own.names == ["Energy", "Core"] and own.colors == ["#e07b39", none]
-  expect own.items(0) == [2, 3, 4] and own.items(1) == [0, 1]
+  expect own.members() == [[2, 3, 4], [0, 1]]
 }
 
 test "an item goes by the longest path that covers it, whatever the rows' order" {

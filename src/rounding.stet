@@ -20,6 +20,7 @@ pub spec fn is_nearest(steps: Int, amount: Int, step: Int) -> Bool {
 pub fn apportion(parts: [Int], step: Int, noise: Size = 0) -> List<Int> {
   require step > 0
   claim is_nearest(result.sum(), parts.sum(), step)
+  claim result.sum() == nearest(parts.sum(), step)
   claim result.size == parts.size
   claim every at in 0..parts.size { -step < parts[at] - result[at] * step < step }
 
