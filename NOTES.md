@@ -24,7 +24,7 @@ None.
 - The columns are the same in every month of one run. The groups that the program chooses, an own group's pieces, and the colors of both depend on the months shown.
 - There are fewer groups than were asked for if no group has two parts that ever move.
 - Without `--own-groups`, groups are listed, and stacked outward from zero, in the basket's order. "All other items" is last, and gray.
-- Up to 30 groups have colors that can be told apart. Later ones are closer, and after 120 they repeat, or after about 500 with `--own-groups`.
+- Up to 30 groups have colors that can be told apart. Later ones are closer, and without `--own-groups` they repeat after 120.
 - A name that occurs twice in the tree is shown with its whole path.
 - Names are one name if they differ only in the kind or number of spaces between words, in characters that can't be seen, or in how an accent was typed. It's shown as it was first spelled. Capitals and accents count, so "Food" and "food" are two branches.
 - A name is shown in quotes if it's "All items", "All other items" or "Headline", starts with "Rest of" or a quote, or has a semicolon. Quotes inside it are then doubled.

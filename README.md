@@ -26,6 +26,7 @@ That run's chart is [example/two_months.svg](example/two_months.svg).
 | `-o`, `--out FILE` | where to save the chart | no chart |
 | `--from MONTH`, `--to MONTH` | the months to show | all that the data allows |
 | `--groups N` | how many groups to show, unless opposite movements need more | 8 |
+| `--own-groups FILE` | a team's own groups and colors, in place of `--groups` | the program chooses |
 | `--large POINTS` | the size, in percentage points, of opposite movements that open a group | 0.3 |
 | `--decimals N` | the printed decimal places, from 0 to 6 | 2 |
 
@@ -50,14 +51,50 @@ An index that runs on may have any base. An item needs one from the December bef
 
 With `--restarts`, each cell is the item's price in that month, where its price in the December before that year is exactly 100. December's cell ends its own year: 105 in 2024-12 is 5% above 2023-12, and 102 in 2025-01 is 2% above 2024-12. An item needs cells only for the years in which it has a weight, and the file needs no row for the December before its first year.
 
+## Your own groups
+To publish the same groups every month, list them in a CSV file such as [example/groups.csv](example/groups.csv). The `color` column is optional.
+
+    group,path,color
+    Food,Food,
+    Energy,Housing > Home energy,#e07b39
+    Energy,Transport > Motor fuel,
+    Goods,Transport > Cars,
+    Goods,Clothing,
+    Goods,Health > Medicines,
+    Goods,Electronics,
+    Services,,#8663ad
+
+Each row puts a branch or an item, by its whole path, in a group. A blank path is the whole basket, and an item goes by the longest path that covers it. Every item needs a group, and every group an item. A path can be on only one row, and a group's name can't have a `>`. Groups are listed and stacked in the order in which the file first names them, even if they never move.
+
+    $ tmp/main example/basket.csv example/prices.csv --own-groups example/groups.csv --from 2026-10
+                             Energy >
+                                 Home    Energy >
+    Month    Headline  Food    energy  Motor fuel  Goods  Services
+    2026-10      2.47  0.60     -0.43        0.53  -0.06      1.83
+    2026-11      2.42  0.49     -0.39        0.53   0.01      1.78
+
+    Energy > Home energy: Home energy
+    Energy > Motor fuel: Motor fuel
+    Goods: Cars; Clothing; Medicines; Electronics
+    Services: Rent; Repairs and water; Fares; Doctors and dentists; Eating out and hotels; Leisure; Insurance
+
+Energy is opened into pieces here, since it would hide large opposite movements. Nothing else splits a group, so **raising `--large` keeps groups whole.** With `--large 1`, Energy is one column, with 0.10 and 0.14. Its pieces always add up to that same figure, whatever `--from`, `--to` and `--large` are.
+
+A piece is named by the lowest branch that holds it, as in "Energy > Gas", or "Energy > Rest of Housing" if another piece is in that branch too. If no branch holds it, or that branch holds the whole group, it's "Rest of Energy", and comes last.
+
+**Colors.** A color is `#` and six hex digits, belongs to one group, and is used exactly. A group without one gets a color that depends on this file alone, so editing the file can change it. Pieces take lighter and darker shades of their group's color. There are limits:
+- A color that the program picks can be told from the other groups' for up to 30 groups.
+- Up to five pieces of a group can be told from each other and from the page, however dark or pale its color is.
+- A shade can look like another group of a similar hue, or like one of its pieces, so give groups different hues.
+
 ## How it works
 **Linking.** December links the years. A year's weights apply from the December before it, and are taken to be spending at that December's prices. A twelve-month change has one leg up to December under the old weights, and one from December under the new. An item's contribution is its part of the first leg, plus its part of the second times the growth in the first (Ribe's method). The first month that can be shown is December of the first year that has both weights and the previous December's prices. With `--restarts`, it's December of the first year that has weights and whose January isn't earlier than the first month with any index, so a file that begins in 2023-12 or 2024-01 starts at 2024-12.
 
-**Groups.** All items start in one group. If, in any month shown, a branch or an item contributes `--large` (0.3 points by default) or more one way while the rest of its group contributes that much the other way, the group is split. Then, while there are fewer than `--groups`, the branch that splits its group into the two most visible bands gets its own color. What's left of a branch is "Rest of" it, and what's left of the basket is "All other items".
+**Groups.** All items start in one group, or with `--own-groups` in the file's. If, in any month shown, a branch or an item contributes `--large` (0.3 points by default) or more one way while the rest of its group contributes that much the other way, the group is split. Without that option, while there are then fewer than `--groups`, the branch that splits its group into the two most visible bands gets its own color. What's left of a branch is "Rest of" it, and what's left of the basket is "All other items".
 
 Many small opposite movements don't open a group unless the tree gathers them: a branch has to add them up to a large one, or together they have to offset a large one. So twenty items at +0.2 and twenty at -0.2, all directly under Food, can cancel from view. To see them, lower `--large` or add branches.
 
-**Rounding.** The headline is rounded by itself, with halves away from zero. Contributions are rounded down, and those that lost most are rounded up until they meet it.
+**Rounding.** The headline is rounded by itself, with halves away from zero. Contributions are rounded down, and those that lost most are rounded up until they meet it. Own groups are rounded whole, and an opened group's pieces are then rounded the same way to meet its figure.
 
 ## What's proved, and what's tested
 Given each item's path and contribution, these are proved for every run that finishes:
@@ -65,7 +102,8 @@ Given each item's path and contribution, these are proved for every run that fin
 - **Rounding** moves a group's contribution by less than one last digit, never gives it the opposite sign, and leaves a zero at zero. Which groups are rounded up is only tested, against exact fractions.
 - **The tree** has a branch for every level of every path, and each holds exactly the items at or below it.
 - **Groups.** Every item is in exactly one group. In no month shown does a group hold a branch with a large movement one way while the rest of the group, or another branch in it, has a large movement the other way. Small movements both ways that no branch adds up can still cancel, however many there are.
-- **Names.** A group is either named for exactly the items that it holds, or is a leftover that lists branches which hold each of its items once, and no other. A "Rest of" group is inside the branch that it names. How a branch's name is spelled, so that it can't pass for another, is only tested.
+- **Own groups.** Given the group that each item was put in, the columns are the groups' pieces, group by group, and each group's pieces hold exactly its items. Their rounded figures add up to the one that the group has when no group is opened, which depends on neither `--large` nor the other months. What's proved here of groups' sums, rounding and opposite movements holds for each column. Each lists branches that hold its items once, and no other, unless it's a single branch whose name looks like its own. Of the paths that were read, an item goes by the longest that covers it. Reading them from the file is only tested.
+- **Names.** A group that the program chooses is either named for exactly the items that it holds, or is a leftover that lists branches which hold each of its items once, and no other. A "Rest of" group is inside the branch that it names. How a branch's name is spelled, so that it can't pass for another, is only tested.
 - **Bars and line.** The figures that they're drawn from are each group's unrounded contribution, and add up to the unrounded headline. Stacking gives pieces of the right sizes, on the right side of zero, with no overlap and no gap.
 - **Labels.** Each group gets one, from its own name and its last rounded figure, and their heights are a line apart. The headline's label is only tested.
 
@@ -74,7 +112,9 @@ The proofs stop before anything is turned into pixels or text. These are only te
 - The items' contributions, which are worked out in floating point and kept to a billionth of a point. On generated data, their sum is compared with a textbook chain-linked index, and each with what its item added to that index month by month.
 - That the same prices give the same figures, whether their indexes run on or restart. Tests write generated prices and the example's both ways, and compare the whole table and chart.
 - Which branches get the spare colors, that the colors look different, and the groups' order.
-- The printed table. On generated trees, a test finds each column's items from its name and the line under the table alone. It checks that every item is in one column, that the figures are those items' sums, and that no column hides opposite movements. A script adds up the rows for 2,000 items over 50 years, with and without `--restarts`.
+- That an own group is opened only if it has to be, its pieces' names and order, and which of them are rounded up. A test works these out again for generated trees and files.
+- Own groups' colors, and that they stay the same from run to run. Generated colors and shades must be over 0.07 apart in Oklab, which doesn't allow for color blindness.
+- The printed table. On generated trees, a test finds each column's items from its name and the line under the table alone. It checks that every item is in one column, that the figures are those items' sums, and that no column hides opposite movements. A script adds up the rows for 2,000 items over 50 years, with and without `--restarts`, and in own groups.
 - The chart. Tests read the SVG back by its own scale, and compare every bar, the line, the labels and their colors, the months, the years and the marks for new weights with the table. The legend and the style are compared with example/two_months.svg. The width of text is estimated, and not measured in any font, so a long name in very wide letters can be cut off at the right edge.
 
 Overflow, indexes and each function's preconditions are checked at run time where they aren't proved, and would stop the run.
