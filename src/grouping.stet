@@ -122,6 +122,20 @@ fn Evidence.parts_of(self, group: Group) -> List<Group> {
   parts.filter(part => not part.is_empty())
 }
 
+// Whether the items may be shown as one group.
+pub fn Evidence.allows(self, group: Group) -> Bool {
+  claim result == @hides_nothing(group)
+
+  parts = @parts_of(group)
+  @changes.all(change => {
+    whole = change.contribution(group)
+    parts.all(part => {
+      inside = change.contribution(part)
+      canceled(inside, whole - inside) < @large
+    })
+  })
+}
+
 // Returns the part that cancels most against the rest of the group, if that amount is large.
 fn Evidence.most_canceled(self, group: Group) -> Group? {
   claim if result is none { @hides_nothing(group) }
