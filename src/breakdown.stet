@@ -1,6 +1,7 @@
 // All the figures that are published. The table and the chart both take theirs from here.
 import time { YearMonth }
 import ./basket { Basket, Item }
+import ./folding
 import ./grouping { Evidence, Group, times_in }
 import ./linking { Change }
 import ./naming { Title }
@@ -9,7 +10,8 @@ import ./palette
 import ./points { Decimals, Nanopoints }
 import ./rounding
 
-pub data Settings { groups: Int, large: Nanopoints, decimals: Decimals } where large > 0
+pub data Settings { groups: Int, large: Nanopoints, decimals: Decimals, small: Nanopoints? = none }
+  where large > 0
 
 // `titles`, `colors` and the lists in each row, are in the order of `groups`.
 pub data Breakdown {
@@ -66,12 +68,12 @@ pub fn explain(basket: Basket, changes: [Change], settings: Settings) -> Breakdo
 
   evidence = Evidence { branches: basket.branches, changes, large: settings.large }
   items = List.filled_by(basket.codes.size, item => item)
-  var groups = evidence.choose_groups(items, settings.groups)
+  var usual = evidence.choose_groups(items, settings.groups)
 
   // The basket's order keeps relatives side by side, with the catch-all last.
-  groups.sort_by_int(group => naming.find_holder(basket, group) else basket.branches.size)
+  usual.sort_by_int(group => naming.find_holder(basket, group) else basket.branches.size)
 
-  titles = groups.map(group => naming.title(basket, group))
+  (groups, titles) = fold_and_name(basket, evidence, usual, settings.small)
   step = points.last_digit(settings.decimals)
   Breakdown {
     groups,
@@ -82,8 +84,36 @@ pub fn explain(basket: Basket, changes: [Change], settings: Settings) -> Breakdo
   }
 }
 
-// Shows a team's own groups, so `settings.groups` has no say. In the result, each piece of an
-// opened group is a group.
+fn fold_and_name(
+  basket: Basket,
+  evidence: Evidence,
+  groups: List<Group>,
+  small: Nanopoints?,
+) -> (List<Group>, List<Title>) {
+  limit = small else return (groups, titles_of(basket, groups))
+  catch_all = groups.last_where(group => naming.find_holder(basket, group) is none)
+  chosen = folding.choose(evidence, groups, catch_all, limit)
+    else return (groups, titles_of(basket, groups))
+
+  kept = groups.filter(group => not chosen.has(group))
+  others = folding.merge(groups, chosen)
+
+  // Beside other groups, it's the catch-all even if one branch holds all of it.
+  title = if kept.is_empty() {
+    naming.title(basket, others)
+  } else {
+    naming.catch_all(basket, others)
+  }
+
+  (kept + [others], titles_of(basket, kept) + [title])
+}
+
+fn titles_of(basket: Basket, groups: [Group]) -> List<Title> {
+  groups.map(group => naming.title(basket, group))
+}
+
+// Shows a team's own groups, so `settings.groups` and `settings.small` have no say. In the result,
+// each piece of an opened group is a group.
 pub fn explain_own(
   basket: Basket,
   changes: [Change],

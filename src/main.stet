@@ -25,8 +25,11 @@ data Options {
   // show the groups in this CSV file, with the columns group, path and color
   own_groups: cli.File?,
   large: Threshold?,       // open a group that hides this many points each way (0.3 by default)
+  small: Threshold?,       // fold groups that never reach this many points into "All other items"
   decimals: Decimals = 2,  // how many decimal places to print
-} where groups is none or own_groups is none, "--groups can't be used with --own-groups"
+}
+  where groups is none or own_groups is none, "--groups can't be used with --own-groups",
+    small is none or own_groups is none, "--small can't be used with --own-groups"
 
 type GroupCount = Int where it >= 1, "must be at least 1"
 type Points = Decimal(9)
@@ -45,7 +48,8 @@ Options is cli.Cli {
   from as "--from MONTH",
   to as "--to MONTH",
   own_groups as "--own-groups FILE",
-  large as "--large POINTS"
+  large as "--large POINTS",
+  small as "--small POINTS"
 }
 
 // Each case holds the message for the user.
@@ -84,6 +88,7 @@ fn work_out(options: Options) -> Breakdown {
     groups: options.groups else default_groups,
     large: (options.large else default_large).units,
     decimals: options.decimals,
+    small: options.small?.units,
   }
 
   text = groups_text else return breakdown.explain(goods, changes, settings)

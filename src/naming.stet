@@ -71,12 +71,18 @@ pub fn title(basket: Basket, group: [Item]) -> Title {
   members = Set.of(group)
   at = find_holder(basket, group) else {
     if basket.branches.all(branch => is_among(branch, members)) { return whole("All items") }
-    return Title { name: "All other items", contents: contents(basket, group), is_catch_all: true }
+    return catch_all(basket, group)
   }
 
   name = branch_name(basket, basket.branches[at])
   if is_among(basket.branches[at], members) { return whole(name) }
   Title { name: "Rest of {name}", contents: contents(basket, group), is_catch_all: false }
+}
+
+pub fn catch_all(basket: Basket, group: [Item]) -> Title {
+  claim result.is_catch_all and result.describes(basket, group)
+
+  Title { name: "All other items", contents: contents(basket, group), is_catch_all: true }
 }
 
 // Titles one of a team's own groups, or a piece of it. A group that isn't opened is its own piece.
