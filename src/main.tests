@@ -418,7 +418,12 @@ fn restated_each_year(running: Str) -> Text {
 }
 
 test "the example's seven years are the same when its indexes restart" with scenarios {
-  options = each("", "--decimals 6 --groups 25", "--from 2022-03 --to 2023-07 --large 0.1")
+  options = each(
+    "",
+    "--decimals 6 --groups 25",
+    "--from 2022-03 --to 2023-07 --large 0.1",
+    "--groups 20 --small 1",
+  )
   (weights, running) = (example_basket.utf8_lossy(), example_prices.utf8_lossy())
   with_tool(() => {
     expect table_and_chart(weights, restated_each_year(running), "--restarts {options}")
@@ -852,6 +857,34 @@ test "small groups that would cancel stay apart, unless --large is raised" with 
   with_tool(() => {
     printed = read_table(run_with(goods, indexes, "--small 0.5 {option}").stdout)
     expect printed.names.join(" ") == headings
+  })
+}
+
+// Returns the colors of the example's bands. Also expects that the chart has the table's columns
+// and last figures.
+fn example_colors(options: Str) -> List<Text> {
+  (stdout, svg) = table_and_chart(example_basket.utf8_lossy(), example_prices.utf8_lossy(), options)
+  (printed, picture) = (read_table(stdout), read_chart(svg else panic("it was saved")))
+  expect picture.bands().map(band => band.name) == printed.names
+
+  labels = Map.of(picture.labels(), label => (label.name.text, label))
+  expect labels.size == printed.names.size + 1
+  for at, band in picture.bands() {
+    expect labels[band.name].swatch.color == band.color
+    expect number(labels[band.name].figure.text)
+      == number(printed.rows[printed.rows.size - 1].figures[at])
+  }
+
+  picture.bands().map(band => band.color)
+}
+
+test "the chart is folded too, and groups take the colors of their new places" with scenarios {
+  options = "--from 2026-01 --groups 12"
+  with_tool(() => {
+    usual = example_colors(options)
+    expect usual[11] == "#b9bec6"
+    expect example_colors("{options} --small 0.25") == usual[..7] + usual[11..]
+    expect example_colors("{options} --small 9 --large 9") == usual[..1]
   })
 }
 

@@ -13,10 +13,15 @@ data Good { path: Node, tenths: [Tenths; 2] }
 
 const large_tenths = 5
 
-fn table_of(goods: [Good], groups: Int) -> Table {
+fn table_of(
+  goods: [Good],
+  groups: Int,
+  small: Int? = none,
+  decimals: points.Decimals = 1,
+) -> Table {
   tree = basket_of(goods.map(good => good.path.join(" > ")))
   changes = changes_of(List.filled_by(2, month => goods.map(good => Int(good.tenths[month]))))
-  settings = breakdown.Settings { groups, large: large_tenths * tenth, decimals: 1 }
+  settings = breakdown.Settings { groups, large: large_tenths * tenth, decimals, small }
   read_table(text(breakdown.explain(tree, changes, settings)))
 }
 
@@ -241,7 +246,7 @@ fn own_table_of(goods: [Good], rules: [Rule]) -> Table {
 }
 
 // Also expects that its line lists the fewest branches, and doesn't just repeat its name.
-fn read_own_column(printed: Table, name: Str, goods: [Good]) -> List<Good> {
+fn read_listed_column(printed: Table, name: Str, goods: [Good]) -> List<Good> {
   expect printed.key.get(name) != name
   parts = names_in(printed.key.get(name) else name).map(part => node_named(part, goods))
   listed = parts.flat_map(part => below(part, goods))
@@ -281,7 +286,7 @@ fn rounded_to(total: Int, tenths: [Int]) -> List<Int> {
 
 fn expect_true_own_table(goods: [Good], rules: [Rule]) {
   printed = own_table_of(goods, rules)
-  columns = printed.names.map(name => read_own_column(printed, name, goods))
+  columns = printed.names.map(name => read_listed_column(printed, name, goods))
   expect goods.all(good => columns.sum(column => column.count(other => other == good)) == 1)
 
   group_names = Set.of(rules.map(rule => rule.group)).keys()
@@ -331,4 +336,97 @@ test "the same holds for own groups in a tree of many items" (
 ) {
   goods = goods_of(steps)
   expect_true_own_table(goods, rules_of(picks, others, goods))
+}
+
+fn hides_something(group: [Good]) -> Bool { nodes_of(group).any(node => cancels(node, group)) }
+
+// Judges a table with --small against the one without. It's printed in whole points, so that most
+// figures are rounded.
+fn expect_true_folded_table(goods: [Good], wanted: Int, small_tenths: Int) {
+  usual = table_of(goods, wanted)
+  before = Map.of(usual.names, name => (name, read_column(usual, name, goods).goods))
+  foldable = usual.names.filter(name => {
+    name == "All other items"
+      or [0, 1].all(month => movement(before[name], month).abs() < small_tenths)
+  })
+
+  printed = table_of(goods, wanted, small: small_tenths * tenth, decimals: 0)
+  columns = printed.names.map(name => read_column(printed, name, goods).goods)
+  expect goods.all(good => columns.sum(column => column.count(other => other == good)) == 1)
+  expect not columns.any(column => hides_something(column))
+  for month, row in printed.rows {
+    total = movement(goods, month)
+    headline = total.sign() * ((total.abs() + 5) / 10)
+    expect last_digits(row.headline, 0) == headline
+    expect row.figures.map(figure => last_digits(figure, 0))
+      == rounded_to(headline, columns.map(column => movement(column, month)))
+  }
+
+  is_blocked = hides_something(foldable.flat_map(name => before[name]))
+  if foldable.size < 2 {
+    expect printed == table_of(goods, wanted, decimals: 0)
+  } else if foldable == usual.names and not is_blocked {
+    expect printed == table_of(goods, 1, decimals: 0)
+  } else {
+    kept = usual.names.filter(name => {
+      not foldable.has(name)
+        or (is_blocked and name != "All other items" and printed.names.has(name))
+    })
+
+    expect printed.names[..kept.size] == kept
+    expect columns[..kept.size] == kept.map(name => before[name])
+    left_out = kept.filter(name => foldable.has(name)).map(name => before[name])
+    expect_no_more_fit(printed, kept.size, left_out, goods)
+  }
+}
+
+// Only a catch-all follows the groups that were kept, and no small group that was left out fits in
+// it. If there's none, no two of them fit together.
+fn expect_no_more_fit(printed: Table, kept: Int, left_out: [List<Good>], goods: [Good]) {
+  if printed.names.size == kept {
+    for at, group in left_out {
+      expect left_out[..at].all(other => hides_something(other + group))
+    }
+  } else {
+    expect printed.names[kept..] is ["All other items"]
+    others = read_listed_column(printed, "All other items", goods)
+    expect left_out.all(group => hides_something(others + group))
+  }
+}
+
+type SmallTenths = Int where 1 <= it <= 20
+type ManyWanted = Int where 1 <= it <= 16
+
+test "in any tree, small groups are folded unless they'd hide something" (
+  steps: Steps,
+  wanted: ManyWanted,
+  small: SmallTenths,
+) {
+  expect_true_folded_table(goods_of(steps), wanted, small)
+}
+
+test "the same holds for small groups in a tree of many items" (
+  steps: [Step; 16],
+  wanted: ManyWanted,
+  small: SmallTenths,
+) {
+  goods = goods_of(steps)
+  expect_true_folded_table(goods, wanted, small)
+
+  // Opposite movements often block so large a fold, so it's also tried without any.
+  rising = goods.map(good => Good { ..good, tenths: [good.tenths[0].abs(), good.tenths[1].abs()] })
+  expect_true_folded_table(rising, wanted, small)
+}
+
+test "folded groups are the catch-all even if one branch holds them all" {
+  (milk, contents) = each((1, "Food"), (9, "Bread; Tea"))
+  goods = [
+    Good { path: ["Food", "Bread"], tenths: [1, 0] },
+    Good { path: ["Food", "Milk"], tenths: [milk, 0] },
+    Good { path: ["Food", "Tea"], tenths: [1, 0] },
+    Good { path: ["Rent"], tenths: [9, 0] },
+  ]
+
+  expect_true_folded_table(goods, 4, 2)
+  expect table_of(goods, 4, small: 2 * tenth).key["All other items"] == contents
 }
