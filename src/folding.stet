@@ -39,6 +39,10 @@ fn gather(evidence: Evidence, groups: [Group], first: Group, queue: [Group]) -> 
     size_before = chosen.size
     for group in queue {
       if chosen.has(group) { continue }
+
+      // Every pair of groups may be tried, so plain opposites are spared the full test.
+      if chosen.size == 1 and evidence.are_opposed(first, group) { continue }
+
       var trial = copy chosen
       trial.add(group)
       if evidence.allows(merge(groups, trial)) { chosen = trial }

@@ -136,6 +136,11 @@ pub fn Evidence.allows(self, group: Group) -> Bool {
   })
 }
 
+// Whether, in some month, one group moves far one way and the other far the other way.
+pub fn Evidence.are_opposed(self, one: Group, other: Group) -> Bool {
+  @changes.any(change => canceled(change.contribution(one), change.contribution(other)) >= @large)
+}
+
 // Returns the part that cancels most against the rest of the group, if that amount is large.
 fn Evidence.most_canceled(self, group: Group) -> Group? {
   claim if result is none { @hides_nothing(group) }

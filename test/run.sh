@@ -69,6 +69,20 @@ for groups in 200 2000; do
   done
 done
 
+# Small groups are folded all at once, or one by one where opposite movements keep some of them out,
+# or not at all where no two fit together.
+run_within 50 --groups 2000 --small 100 --large 100
+[ "$(grep '^2025-12 ' table | wc -w)" -eq 3 ]
+
+run_within 50 --groups 200 --small 100 --large 0.2 --out chart.svg
+columns=$(grep '^2025-12 ' table | wc -w)
+[ "$columns" -gt 3 ]
+[ "$columns" -lt 202 ]
+check_sums
+
+run_within 50 --groups 2000 --small 100 --large 0.000001
+[ "$(grep '^2025-12 ' table | wc -w)" -eq 2002 ]
+
 # Takes a number of own groups and some options, and deals the items out among those groups.
 run_own() {
   awk -F, -v count="$1" '{ print NR == 1 ? "group,path" : "Own " NR % count "," $2 }' \
