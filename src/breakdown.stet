@@ -48,6 +48,19 @@ spec fn are_near(exact: [Int], printed: [Int], change: Change, groups: [Group], 
   }
 }
 
+// A month has one headline however its items are grouped, so folding can't change it.
+pub proof fn headlines_agree(
+  change: Change,
+  step: Int,
+  row: Row,
+  groups: [Group],
+  folded_row: Row,
+  folded: [Group],
+) {
+  require row.is_true_to(change, groups, step) and folded_row.is_true_to(change, folded, step)
+  claim row.printed_headline == folded_row.printed_headline
+}
+
 pub fn explain(basket: Basket, changes: [Change], settings: Settings) -> Breakdown {
   require every change in changes { change.by_item.size == basket.codes.size }
   claim every item in 0..basket.codes.size {
@@ -66,13 +79,21 @@ pub fn explain(basket: Basket, changes: [Change], settings: Settings) -> Breakdo
     row.is_true_to(changes[at], result.groups, points.last_digit(settings.decimals))
   }
 
+  // Only the catch-all and small groups can lose their titles or their items.
+  claim every group in usual_groups(
+    basket,
+    Evidence { branches: basket.branches, changes, large: settings.large },
+    settings.groups,
+  ) {
+    naming.title(basket, group).is_catch_all
+      or (settings.small is some(limit) and folding.stays_under(group, changes, limit))
+      or any at, shown in result.groups {
+        shown == group and result.titles[at] == naming.title(basket, group)
+      }
+  }
+
   evidence = Evidence { branches: basket.branches, changes, large: settings.large }
-  items = List.filled_by(basket.codes.size, item => item)
-  var usual = evidence.choose_groups(items, settings.groups)
-
-  // The basket's order keeps relatives side by side, with the catch-all last.
-  usual.sort_by_int(group => naming.find_holder(basket, group) else basket.branches.size)
-
+  usual = usual_groups(basket, evidence, settings.groups)
   (groups, titles) = fold_and_name(basket, evidence, usual, settings.small)
   step = points.last_digit(settings.decimals)
   Breakdown {
@@ -84,19 +105,49 @@ pub fn explain(basket: Basket, changes: [Change], settings: Settings) -> Breakdo
   }
 }
 
+// The groups before any are folded.
+fn usual_groups(basket: Basket, evidence: Evidence, wanted: Int) -> List<Group> {
+  items = List.filled_by(basket.codes.size, item => item)
+  var groups = evidence.choose_groups(items, wanted)
+
+  // The basket's order keeps relatives side by side, with the catch-all last.
+  groups.sort_by_int(group => naming.find_holder(basket, group) else basket.branches.size)
+  groups
+}
+
 fn fold_and_name(
   basket: Basket,
   evidence: Evidence,
   groups: List<Group>,
   small: Nanopoints?,
 ) -> (List<Group>, List<Title>) {
+  proved require every group in groups { evidence.hides_nothing(group) }
+  claim every item: Item {
+    result.0.sum(group => times_in(group, item)) == groups.sum(group => times_in(group, item))
+  }
+
+  claim every change in evidence.changes {
+    result.0.sum(group => change.exact_contribution(group))
+      == groups.sum(group => change.exact_contribution(group))
+  }
+
+  claim every group in result.0 { evidence.hides_nothing(group) }
+  claim result.1.size == result.0.size
+  claim every at, title in result.1 { title.describes(basket, result.0[at]) }
+  claim every group in groups {
+    naming.title(basket, group).is_catch_all
+      or (small is some(limit) and folding.stays_under(group, evidence.changes, limit))
+      or any at, shown in result.0 {
+        shown == group and result.1[at] == naming.title(basket, group)
+      }
+  }
+
   limit = small else return (groups, titles_of(basket, groups))
-  catch_all = groups.last_where(group => naming.find_holder(basket, group) is none)
+  catch_all = groups.last_where(group => naming.title(basket, group).is_catch_all)
   chosen = folding.choose(evidence, groups, catch_all, limit)
     else return (groups, titles_of(basket, groups))
 
-  kept = groups.filter(group => not chosen.has(group))
-  others = folding.merge(groups, chosen)
+  (kept, others) = folding.fold(groups, chosen)
 
   // Beside other groups, it's the catch-all even if one branch holds all of it.
   title = if kept.is_empty() {
@@ -109,6 +160,11 @@ fn fold_and_name(
 }
 
 fn titles_of(basket: Basket, groups: [Group]) -> List<Title> {
+  claim result.size == groups.size
+  claim every at, title in result {
+    title == naming.title(basket, groups[at]) and title.describes(basket, groups[at])
+  }
+
   groups.map(group => naming.title(basket, group))
 }
 

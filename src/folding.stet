@@ -1,6 +1,6 @@
 // Chooses the thin bands that are folded into "All other items".
 import ./basket { Item }
-import ./grouping { Evidence, Group }
+import ./grouping { Evidence, Group, times_in }
 import ./linking { Change }
 import ./points { Nanopoints }
 
@@ -12,11 +12,28 @@ pub fn choose(
   catch_all: Group?,
   limit: Nanopoints,
 ) -> Set<Group>? {
+  claim if result is some(chosen) {
+    evidence.hides_nothing(items_of(groups, chosen)) and every group in groups {
+      if chosen.has(group) {
+        group == catch_all or stays_under(group, evidence.changes, limit)
+      }
+    }
+  }
+
+  spec foldable =
+    groups.filter(group => group == catch_all or counts_as_small(group, evidence.changes, limit))
+  claim if foldable.size < 2 {
+    result is none
+  } else if evidence.hides_nothing(foldable.flat_map(group => group)) {
+    result is some(chosen) and every group in foldable { chosen.has(group) }
+  }
+
   candidates =
     groups.filter(group => group == catch_all or is_small(group, evidence.changes, limit))
   if candidates.size < 2 { return none }
 
   everyone = Set.of(candidates)
+  prove identical(groups.filter(group => everyone.has(group)), foldable)
   if evidence.allows(merge(groups, everyone)) { return everyone }
 
   // The thinnest bands are the least missed, so they go first.
@@ -32,6 +49,12 @@ pub fn choose(
 // Adds groups to `first` one at a time, until each that's left would hide something. Returns none
 // if it stays alone.
 fn gather(evidence: Evidence, groups: [Group], first: Group, queue: [Group]) -> Set<Group>? {
+  claim if result is some(chosen) {
+    evidence.hides_nothing(items_of(groups, chosen)) and every group in groups {
+      if chosen.has(group) { group == first or queue.has(group) }
+    }
+  }
+
   var chosen = Set.of([first]), size_before = 0
 
   // A group that was turned away may fit once others are in.
@@ -52,16 +75,82 @@ fn gather(evidence: Evidence, groups: [Group], first: Group, queue: [Group]) -> 
   if chosen.size > 1 { chosen } else { none }
 }
 
-pub fn merge(groups: [Group], chosen: Set<Group>) -> Group {
+// Returns the groups that weren't chosen, and one that's made of those that were.
+pub fn fold(groups: [Group], chosen: Set<Group>) -> (List<Group>, Group) {
+  claim result.0 == groups.filter(group => not chosen.has(group))
+  claim result.1 == items_of(groups, chosen)
+  claim every item: Item {
+    result.0.sum(group => times_in(group, item)) + times_in(result.1, item)
+      == groups.sum(group => times_in(group, item))
+  } by {
+    items_add_up(groups, chosen, item)
+  }
+
+  claim every change: Change {
+    result.0.sum(group => change.exact_contribution(group)) + change.exact_contribution(result.1)
+      == groups.sum(group => change.exact_contribution(group))
+  } by {
+    contributions_add_up(groups, chosen, change)
+  }
+
+  (groups.filter(group => not chosen.has(group)), merge(groups, chosen))
+}
+
+proof fn items_add_up(groups: [Group], chosen: Set<Group>, item: Item) {
+  claim groups.filter(group => not chosen.has(group)).sum(group => times_in(group, item))
+      + times_in(items_of(groups, chosen), item)
+    == groups.sum(group => times_in(group, item))
+
+  if not groups.is_empty() { items_add_up(groups[..groups.size - 1], chosen, item) }
+}
+
+proof fn contributions_add_up(groups: [Group], chosen: Set<Group>, change: Change) {
+  claim groups.filter(group => not chosen.has(group)).sum(group => change.exact_contribution(group))
+      + change.exact_contribution(items_of(groups, chosen))
+    == groups.sum(group => change.exact_contribution(group))
+
+  if not groups.is_empty() {
+    contributions_add_up(groups[..groups.size - 1], chosen, change)
+  }
+}
+
+fn merge(groups: [Group], chosen: Set<Group>) -> Group {
+  claim identical(result, items_of(groups, chosen))
+
   groups.filter(group => chosen.has(group)).flat_map(group => group)
 }
 
+pub spec fn items_of(groups: [Group], chosen: Set<Group>) -> [Item] {
+  groups.filter(group => chosen.has(group)).flat_map(group => group)
+}
+
+pub spec fn stays_under(group: [Item], changes: [Change], limit: Int) -> Bool {
+  every change in changes { -limit < change.exact_contribution(group) < limit }
+}
+
 // Whether the group contributes less than `limit`, up or down, in every month.
-pub fn is_small(group: [Item], changes: [Change], limit: Nanopoints) -> Bool {
+fn is_small(group: [Item], changes: [Change], limit: Nanopoints) -> Bool {
+  claim result == counts_as_small(group, changes, limit)
+  claim if result { stays_under(group, changes, limit) }
+  claim if limit > group.size and stays_under(group, changes, limit - group.size) { result }
+
   peak(group, changes) < limit - breaks(group)
 }
 
+spec fn counts_as_small(group: [Item], changes: [Change], limit: Int) -> Bool {
+  limit > breaks_in(group) and stays_under(group, changes, limit - breaks_in(group))
+}
+
+spec fn breaks_in(group: [Item]) -> Int {
+  if group.size < 2 { return 0 }
+  last = group.size - 1
+  breaks_in(group[..last]) + Int(group[last] != group[last - 1] + 1)
+}
+
 fn peak(group: [Item], changes: [Change]) -> Nanopoints {
+  claim result >= 0 and stays_under(group, changes, result + 1)
+  claim result == 0 or not stays_under(group, changes, result)
+
   var most = 0
   for change in changes { most = max(most, change.contribution(group).abs()) }
   most
@@ -70,7 +159,14 @@ fn peak(group: [Item], changes: [Change]) -> Nanopoints {
 // How often other rows of the basket come between the group's. Contributions are rounded as a
 // running total, so each break may lose a nanopoint, which mustn't put a group under the limit.
 fn breaks(group: [Item]) -> Int {
+  claim result == breaks_in(group) and 0 <= result <= group.size
+
   var count = 0
-  for at in 1..group.size { count += Int(group[at] != group[at - 1] + 1) }
+  for at in 1..group.size {
+    invariant count == breaks_in(group.first_items(at))
+
+    count += Int(group[at] != group[at - 1] + 1)
+  }
+
   count
 }

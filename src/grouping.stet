@@ -117,6 +117,10 @@ fn Evidence.parts_of(self, group: Group) -> List<Group> {
       or any part in result { part == shared_items(branch, group) }
   }
 
+  claim every part in result {
+    any branch in @branches { part == shared_items(branch, group) }
+  }
+
   members = Set.of(group)
   parts = @branches.map(branch => branch.items.filter(item => members.has(item)))
   parts.filter(part => not part.is_empty())
