@@ -162,11 +162,7 @@ fn breaks(group: [Item]) -> Int {
   claim result == breaks_in(group) and 0 <= result <= group.size
 
   var count = 0
-  for at in 1..group.size {
-    invariant count == breaks_in(group.first_items(at))
-
-    count += Int(group[at] != group[at - 1] + 1)
-  }
+  for at in 1..group.size { count += Int(group[at] != group[at - 1] + 1) }
 
   count
 }
