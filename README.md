@@ -25,9 +25,10 @@ That run's chart is [example/two_months.svg](example/two_months.svg).
 | `--restarts` | that every index restarts each year, with the December before as 100 | indexes run on |
 | `-o`, `--out FILE` | where to save the chart | no chart |
 | `--from MONTH`, `--to MONTH` | the months to show | all that the data allows |
-| `--groups N` | how many groups to show, unless opposite movements need more | 8 |
+| `--groups N` | how many groups to show, unless opposite movements need more or `--small` folds some | 8 |
 | `--own-groups FILE` | a team's own groups and colors, in place of `--groups` | the program chooses |
 | `--large POINTS` | the size, in percentage points, of opposite movements that open a group | 0.3 |
+| `--small POINTS` | the size that a group must reach in some month, or be folded into "All other items" | none is folded |
 | `--decimals N` | the printed decimal places, from 0 to 6 | 2 |
 
 It exits with 1 if the data is wrong or doesn't cover the months, 2 for a bad option or an unreadable file, and 3 if the output can't be written.
@@ -50,6 +51,22 @@ An index that runs on may have any base. An item needs one from the December bef
     2024-01,100.4,128.0
 
 With `--restarts`, each cell is the item's price in that month, where its price in the December before that year is exactly 100. December's cell ends its own year: 105 in 2024-12 is 5% above 2023-12, and 102 in 2025-01 is 2% above 2024-12. An item needs cells only for the years in which it has a weight, and the file needs no row for the December before its first year.
+
+## Folding thin bands
+With `--small POINTS`, groups are chosen as usual, and then the small ones go into "All other items", which is added if there's none. A group is small if its unrounded contribution, up or down, is less than POINTS in every month shown. The option can't be used with `--own-groups`.
+
+    $ tmp/main example/basket.csv example/prices.csv --from 2026-10 --groups 12 --small 0.3
+                       Rest of    Home                       All other
+    Month    Headline  Housing  energy  Petrol  Restaurants      items
+    2026-10      2.47     0.84   -0.43    0.34         0.40       1.32
+    2026-11      2.42     0.84   -0.39    0.39         0.39       1.19
+
+    Rest of Housing: Rent; Repairs and water
+    All other items: Food; Diesel; Cars; Fares; Clothing; Health; Electronics; Hotels; Leisure; Insurance
+
+Freed places aren't filled again. The groups that stay keep their order and take the colors of their new places. Rounding comes after folding, so their figures can change by a last digit. A group that would be alone in "All other items" stays as it is, and if everything is folded, the one group is named as a whole basket is, usually "All items".
+
+**Folding never hides large opposite movements,** so a small group can keep its column. Above, Home energy stays even with `--small 1`, since it falls by more than `--large` while the rest rises. When the small groups can't all go in, they go in one at a time, thinnest first, until each that's left would hide such movements. Raise `--large` to fold those too. With a column for each of 2,000 items over 50 years, going one at a time can take about 15 seconds.
 
 ## Your own groups
 To publish the same groups every month, list them in a CSV file such as [example/groups.csv](example/groups.csv). The `color` column is optional.
@@ -102,6 +119,7 @@ Given each item's path and contribution, these are proved for every run that fin
 - **Rounding** moves a group's contribution by less than one last digit, never gives it the opposite sign, and leaves a zero at zero. Which groups are rounded up is only tested, against exact fractions.
 - **The tree** has a branch for every level of every path, and each holds exactly the items at or below it.
 - **Groups.** Every item is in exactly one group. In no month shown does a group hold a branch with a large movement one way while the rest of the group, or another branch in it, has a large movement the other way. Small movements both ways that no branch adds up can still cancel, however many there are.
+- **Folding.** `--small` changes no headline. Apart from "All other items", a group that isn't small keeps its name and exactly its items, as every group does without the option. What's proved here of sums, rounding, groups and names holds after folding too. If the small groups and "All other items" are two or more, and together hide no large opposite movements, all of them are picked for folding, except perhaps one that's within a billionth of a point per item of the limit. That the picked ones then leave the table is only tested.
 - **Own groups.** Given the group that each item was put in, the columns are the groups' pieces, group by group, and each group's pieces hold exactly its items. Their rounded figures add up to the one that the group has when no group is opened, which depends on neither `--large` nor the other months. What's proved here of groups' sums, rounding and opposite movements holds for each column. Each lists branches that hold its items once, and no other, unless it's a single branch whose name looks like its own. Of the paths that were read, an item goes by the longest that covers it. Reading them from the file is only tested.
 - **Names.** A group that the program chooses is either named for exactly the items that it holds, or is a leftover that lists branches which hold each of its items once, and no other. A "Rest of" group is inside the branch that it names. How a branch's name is spelled, so that it can't pass for another, is only tested.
 - **Bars and line.** The figures that they're drawn from are each group's unrounded contribution, and add up to the unrounded headline. Stacking gives pieces of the right sizes, on the right side of zero, with no overlap and no gap.
@@ -112,9 +130,10 @@ The proofs stop before anything is turned into pixels or text. These are only te
 - The items' contributions, which are worked out in floating point and kept to a billionth of a point. On generated data, their sum is compared with a textbook chain-linked index, and each with what its item added to that index month by month.
 - That the same prices give the same figures, whether their indexes run on or restart. Tests write generated prices and the example's both ways, and compare the whole table and chart.
 - Which branches get the spare colors, that the colors look different, and the groups' order.
+- Which small groups are folded when they can't all be, and the place and color of the groups after folding. A test judges generated trees' tables against those without `--small`, and another reads the example's folded chart back.
 - That an own group is opened only if it has to be, its pieces' names and order, and which of them are rounded up. A test works these out again for generated trees and files.
 - Own groups' colors, and that they stay the same from run to run. Generated colors and shades must be over 0.07 apart in Oklab, which doesn't allow for color blindness.
-- The printed table. On generated trees, a test finds each column's items from its name and the line under the table alone. It checks that every item is in one column, that the figures are those items' sums, and that no column hides opposite movements. A script adds up the rows for 2,000 items over 50 years, with and without `--restarts`, and in own groups.
+- The printed table. On generated trees, a test finds each column's items from its name and the line under the table alone. It checks that every item is in one column, that the figures are those items' sums, and that no column hides opposite movements. A script adds up the rows for 2,000 items over 50 years, with and without `--restarts`, with `--small`, and in own groups.
 - The chart. Tests read the SVG back by its own scale, and compare every bar, the line, the labels and their colors, the months, the years and the marks for new weights with the table. The legend and the style are compared with example/two_months.svg. The width of text is estimated, and not measured in any font, so a long name in very wide letters can be cut off at the right edge.
 
 Overflow, indexes and each function's preconditions are checked at run time where they aren't proved, and would stop the run.
