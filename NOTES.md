@@ -28,7 +28,7 @@
 - Without `--own-groups`, groups are listed, and stacked outward from zero, in the basket's order. "All other items" is last, and gray.
 - When small groups can't all be folded, the thinnest is the one whose largest contribution, up or down, is least, or the earlier in a tie. With no "All other items", the thinnest that fits with another starts it.
 - Beside any other group, folded groups are "All other items", even if they're all in one branch or make up the whole of it.
-- Smallness is judged in billionths of a point. A group may be a billionth short of `--small` for each place where other rows of the basket come between its own, and still count as reaching it.
+- A group that's less than half a billionth of a point short of `--small` counts as reaching it.
 - Up to 30 groups have colors that can be told apart. Later ones are closer, and without `--own-groups` they repeat after 120.
 - A name that occurs twice in the tree is shown with its whole path.
 - Names are one name if they differ only in the kind or number of spaces between words, in characters that can't be seen, or in how an accent was typed. It's shown as it was first spelled. Capitals and accents count, so "Food" and "food" are two branches.

@@ -119,7 +119,7 @@ Given each item's path and contribution, these are proved for every run that fin
 - **Rounding** moves a group's contribution by less than one last digit, never gives it the opposite sign, and leaves a zero at zero. Which groups are rounded up is only tested, against exact fractions.
 - **The tree** has a branch for every level of every path, and each holds exactly the items at or below it.
 - **Groups.** Every item is in exactly one group. In no month shown does a group hold a branch with a large movement one way while the rest of the group, or another branch in it, has a large movement the other way. Small movements both ways that no branch adds up can still cancel, however many there are.
-- **Folding.** `--small` changes no headline. Apart from "All other items", a group that isn't small keeps its name and exactly its items, as every group does without the option. What's proved here of sums, rounding, groups and names holds after folding too. If the small groups and "All other items" are two or more, and together hide no large opposite movements, all of them are picked for folding, except perhaps one that's within a billionth of a point per item of the limit. That the picked ones then leave the table is only tested.
+- **Folding.** `--small` changes no headline. Apart from "All other items", a group that isn't small keeps its name and exactly its items, as every group does without the option. What's proved here of sums, rounding, groups and names holds after folding too. If the small groups and "All other items" are two or more, and together hide no large opposite movements, all of them are picked for folding. That the picked ones then leave the table is only tested. So is the accuracy of a group's size, which is added up in floating point and taken to the nearest billionth of a point.
 - **Own groups.** Given the group that each item was put in, the columns are the groups' pieces, group by group, and each group's pieces hold exactly its items. Their rounded figures add up to the one that the group has when no group is opened, which depends on neither `--large` nor the other months. What's proved here of groups' sums, rounding and opposite movements holds for each column. Each lists branches that hold its items once, and no other, unless it's a single branch whose name looks like its own. Of the paths that were read, an item goes by the longest that covers it. Reading them from the file is only tested.
 - **Names.** A group that the program chooses is either named for exactly the items that it holds, or is a leftover that lists branches which hold each of its items once, and no other. A "Rest of" group is inside the branch that it names. How a branch's name is spelled, so that it can't pass for another, is only tested.
 - **Bars and line.** The figures that they're drawn from are each group's unrounded contribution, and add up to the unrounded headline. Stacking gives pieces of the right sizes, on the right side of zero, with no overlap and no gap.

@@ -15,25 +15,24 @@ pub fn choose(
   claim if result is some(chosen) {
     evidence.hides_nothing(items_of(groups, chosen)) and every group in groups {
       if chosen.has(group) {
-        group == catch_all or stays_under(group, evidence.changes, limit)
+        group == catch_all or stays_under(group, evidence.changes, F64(limit))
       }
     }
   }
 
   spec foldable =
-    groups.filter(group => group == catch_all or counts_as_small(group, evidence.changes, limit))
+    groups.filter(group => group == catch_all or stays_under(group, evidence.changes, F64(limit)))
   claim if foldable.size < 2 {
     result is none
   } else if evidence.hides_nothing(foldable.flat_map(group => group)) {
     result is some(chosen) and every group in foldable { chosen.has(group) }
   }
 
-  candidates =
-    groups.filter(group => group == catch_all or is_small(group, evidence.changes, limit))
+  candidates = foldable_among(groups, catch_all, evidence.changes, limit)
   if candidates.size < 2 { return none }
 
   everyone = Set.of(candidates)
-  prove identical(groups.filter(group => everyone.has(group)), foldable)
+  prove identical(groups.filter(group => everyone.has(group)), candidates)
   if evidence.allows(merge(groups, everyone)) { return everyone }
 
   // The thinnest bands are the least missed, so they go first.
@@ -44,6 +43,21 @@ pub fn choose(
   }
 
   none
+}
+
+fn foldable_among(
+  groups: [Group],
+  catch_all: Group?,
+  changes: [Change],
+  limit: Nanopoints,
+) -> List<Group> {
+  claim identical(
+    result,
+    groups.filter(group => group == catch_all or stays_under(group, changes, F64(limit))),
+  )
+  claim identical(result, groups.filter(group => result.has(group)))
+
+  groups.filter(group => group == catch_all or is_small(group, changes, limit))
 }
 
 // Adds groups to `first` one at a time, until each that's left would hide something. Returns none
@@ -124,45 +138,19 @@ pub spec fn items_of(groups: [Group], chosen: Set<Group>) -> [Item] {
   groups.filter(group => chosen.has(group)).flat_map(group => group)
 }
 
-pub spec fn stays_under(group: [Item], changes: [Change], limit: Int) -> Bool {
-  every change in changes { -limit < change.exact_contribution(group) < limit }
+pub spec fn stays_under(group: [Item], changes: [Change], limit: F64) -> Bool {
+  every change in changes { change.magnitude_of(group) < limit }
 }
 
 // Whether the group contributes less than `limit`, up or down, in every month.
 fn is_small(group: [Item], changes: [Change], limit: Nanopoints) -> Bool {
-  claim result == counts_as_small(group, changes, limit)
-  claim if result { stays_under(group, changes, limit) }
-  claim if limit > group.size and stays_under(group, changes, limit - group.size) { result }
+  claim result == stays_under(group, changes, F64(limit))
 
-  peak(group, changes) < limit - breaks(group)
+  changes.all(change => change.magnitude(group) < F64(limit))
 }
 
-spec fn counts_as_small(group: [Item], changes: [Change], limit: Int) -> Bool {
-  limit > breaks_in(group) and stays_under(group, changes, limit - breaks_in(group))
-}
-
-spec fn breaks_in(group: [Item]) -> Int {
-  if group.size < 2 { return 0 }
-  last = group.size - 1
-  breaks_in(group[..last]) + Int(group[last] != group[last - 1] + 1)
-}
-
-fn peak(group: [Item], changes: [Change]) -> Nanopoints {
-  claim result >= 0 and stays_under(group, changes, result + 1)
-  claim result == 0 or not stays_under(group, changes, result)
-
-  var most = 0
-  for change in changes { most = max(most, change.contribution(group).abs()) }
+fn peak(group: [Item], changes: [Change]) -> F64 {
+  var most = 0.0
+  for change in changes { most = max(most, change.magnitude(group)) }
   most
-}
-
-// How often other rows of the basket come between the group's. Contributions are rounded as a
-// running total, so each break may lose a nanopoint, which mustn't put a group under the limit.
-fn breaks(group: [Item]) -> Int {
-  claim result == breaks_in(group) and 0 <= result <= group.size
-
-  var count = 0
-  for at in 1..group.size { count += Int(group[at] != group[at - 1] + 1) }
-
-  count
 }

@@ -10,8 +10,9 @@ test "a group is small if it stays under the limit, up or down, in every month" 
 }
 
 fn change_of(thirtieths: [Int]) -> Change {
-  by_item = points.from_floats(thirtieths.map(amount => F64(amount) / 30.0))
-  Change { month: month("2025-01"), by_item: by_item else panic("a test's movements are modest") }
+  unrounded = thirtieths.map(amount => F64(amount) / 30.0)
+  by_item = points.from_floats(unrounded) else panic("a test's movements are modest")
+  Change { month: month("2025-01"), by_item, unrounded }
 }
 
 test "a nanopoint that was lost between a group's rows doesn't make it small" {
@@ -29,7 +30,7 @@ test "by exact fractions, a group at the limit isn't small, wherever its rows ar
   change = change_of(goods.map(good => Int(good.thirtieths)))
   reached = group.sum(item => Int(goods[item].thirtieths)).abs() * points.one_point / 30
   expect not is_small(group, [change], reached)
-  expect is_small(group, [change], reached + goods.size)
+  expect is_small(group, [change], reached + 2)
 }
 
 // Returns the items that are merged. Each is a group, half a point is large, and under one is

@@ -9,8 +9,8 @@ import ./basket { Basket, Item }
 import ./points { Nanopoints }
 import ./prices { Prices }
 
-// The twelve months that end in `month`.
-pub data Change { month: YearMonth, by_item: List<Nanopoints> }
+// The twelve months that end in `month`. `unrounded` has the points that `by_item` was made from.
+pub data Change { month: YearMonth, by_item: List<Nanopoints>, unrounded: List<F64> }
 
 pub fn Change.headline(self) -> Nanopoints { @by_item.sum() }
 
@@ -24,6 +24,18 @@ pub fn Change.contribution(self, items: [Item]) -> Nanopoints {
 
 pub spec fn Change.exact_contribution(self, items: [Item]) -> Int {
   items.sum(item => @by_item.get(item) else 0)
+}
+
+// The size of the items' contribution, up or down, to the nearest nanopoint. `contribution` can be
+// a few nanopoints off, by how the other items were rounded.
+pub fn Change.magnitude(self, items: [Item]) -> F64 {
+  claim identical(result, @magnitude_of(items))
+
+  (items.sum(item => @unrounded[item]).abs() * F64(points.one_point)).round()
+}
+
+pub spec fn Change.magnitude_of(self, items: [Item]) -> F64 {
+  (items.sum(item => @unrounded.get(item) else 0.0).abs() * F64(points.one_point)).round()
 }
 
 pub type Problem =
@@ -64,7 +76,8 @@ pub fn twelve_month_change(basket: Basket, prices: Prices, month: YearMonth) -> 
     100.0 * (first.by_item[item] + first.growth * second.by_item[item])
   })
 
-  Change { month, by_item: points.from_floats(contributions) else fail Problem.out_of_range(month) }
+  by_item = points.from_floats(contributions) else fail Problem.out_of_range(month)
+  Change { month, by_item, unrounded: contributions }
 }
 
 // A stretch under one year's weights. Its items' parts add up to `growth - 1`.

@@ -817,6 +817,17 @@ test "a catch-all is added for small groups, and one at the limit isn't small" w
   })
 }
 
+// A's contribution ends in half a nanopoint, so B's exact 4 points are kept as a nanopoint less.
+test "how another item is rounded doesn't make a group small" with scenarios {
+  (limit, headings) = each(("4", "A B C"), ("4.000000001", "C All other items"))
+  goods = "code,path,2024\na,A,1\nb,B,256\nc,C,767"
+  indexes = "month,a,b,c\n2023-12,100,100,100\n2024-12,103,116,150"
+  with_tool(() => {
+    printed = read_table(run_with(goods, indexes, "--small {limit}").stdout)
+    expect printed.names.join(" ") == headings
+  })
+}
+
 test "with no catch-all, a lone small group stays as it is" with scenarios {
   goods = "code,path,2024\ntea,Tea,10\nrent,Rent,60\nfuel,Fuel,30\n"
   indexes = "month,tea,rent,fuel\n2024-01,100,100,100\n2024-12,100.5,103,98\n"
