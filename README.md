@@ -114,24 +114,27 @@ Many small opposite movements don't open a group unless the tree gathers them: a
 **Rounding.** The headline is rounded by itself, with halves away from zero. Contributions are rounded down, and those that lost most are rounded up until they meet it. Own groups are rounded whole, and an opened group's pieces are then rounded the same way to meet its figure.
 
 ## What's proved, and what's tested
-Given each item's path and contribution, these are proved for every run that finishes:
+The proofs start from each item's path and its contribution, which is worked out in floating point and kept to a billionth of a point. That step is only tested, and a sum of items can be a few billionths off. So a movement of exactly `--large` can be missed (see [REVIEWS.md](REVIEWS.md)).
+
+From there, these are proved for every run that finishes, with or without `--small` or `--own-groups`:
 - **Sums.** Each month's rounded contributions add up exactly to its rounded headline. That headline is the sum over all items, correctly rounded, whatever the groups are.
-- **Rounding** moves a group's contribution by less than one last digit, never gives it the opposite sign, and leaves a zero at zero. Which groups are rounded up is only tested, against exact fractions.
+- **Rounding** moves a column's contribution by less than one last digit, never gives it the opposite sign, and leaves a zero at zero. Which columns are rounded up is only tested, against exact fractions.
 - **The tree** has a branch for every level of every path, and each holds exactly the items at or below it.
-- **Groups.** Every item is in exactly one group. In no month shown does a group hold a branch with a large movement one way while the rest of the group, or another branch in it, has a large movement the other way. Small movements both ways that no branch adds up can still cancel, however many there are.
-- **Folding.** `--small` changes no headline. Apart from "All other items", a group that isn't small keeps its name and exactly its items, as every group does without the option. What's proved here of sums, rounding, groups and names holds after folding too. If the small groups and "All other items" are two or more, and together hide no large opposite movements, all of them are picked for folding. That the picked ones then leave the table is only tested. So is the accuracy of a group's size, which is added up in floating point and taken to the nearest billionth of a point.
-- **Own groups.** Given the group that each item was put in, the columns are the groups' pieces, group by group, and each group's pieces hold exactly its items. Their rounded figures add up to the one that the group has when no group is opened, which depends on neither `--large` nor the other months. What's proved here of groups' sums, rounding and opposite movements holds for each column. Each lists branches that hold its items once, and no other, unless it's a single branch whose name looks like its own. Of the paths that were read, an item goes by the longest that covers it. Reading them from the file is only tested.
-- **Names.** A group that the program chooses is either named for exactly the items that it holds, or is a leftover that lists branches which hold each of its items once, and no other. A "Rest of" group is inside the branch that it names. How a branch's name is spelled, so that it can't pass for another, is only tested.
+- **Every item** is in exactly one column.
+- **Opposite movements.** In no month shown does a column hold a branch that moves by `--large` or more one way, while the rest of the column, or another branch in it, moves that much the other way. Movements that no branch adds up can still cancel, however many there are. So `--small` can merge a "Rest of" column with one that moves the other way, even if both figures are large.
+- **Names.** A group that the program chooses is named for exactly the items that it holds, or else lists the branches that make it up. A "Rest of" group is inside the branch that it names. That one branch's name can't pass for another's is only tested.
+- **Folding.** `--small` changes no headline. Apart from "All other items", a group that isn't small keeps its name and exactly its items. That the small groups do get folded is only tested, and so is the floating-point sum that says whether a group is small.
+- **Own groups.** An item goes by the longest path that covers it, among those read from the file. Each group's pieces stand side by side and hold exactly its items. Their rounded figures add up to the figure that the group has when it's whole, whatever `--large` and the other months are. Each column lists the branches that make it up, unless that would only repeat its name.
 - **Bars and line.** The figures that they're drawn from are each group's unrounded contribution, and add up to the unrounded headline. Stacking gives pieces of the right sizes, on the right side of zero, with no overlap and no gap.
 - **Labels.** Each group gets one, from its own name and its last rounded figure, and their heights are a line apart. The headline's label is only tested.
 
 The proofs stop before anything is turned into pixels or text. These are only tested:
 - Reading the files and the options, taking names that look the same for one name, the defaults, and saving the chart whole and never over an input.
-- The items' contributions, which are worked out in floating point and kept to a billionth of a point. On generated data, their sum is compared with a textbook chain-linked index, and each with what its item added to that index month by month.
+- The items' contributions. On generated data, their sum is compared with a textbook chain-linked index, and each with what its item added to that index month by month.
 - That the same prices give the same figures, whether their indexes run on or restart. Tests write generated prices and the example's both ways, and compare the whole table and chart.
-- Which branches get the spare colors, that the colors look different, and the groups' order.
-- Which small groups are folded when they can't all be, and the place and color of the groups after folding. A test judges generated trees' tables against those without `--small`, and another reads the example's folded chart back.
-- That an own group is opened only if it has to be, its pieces' names and order, and which of them are rounded up. A test works these out again for generated trees and files.
+- How many groups there are, which branches get the spare colors, that the colors look different, and the groups' order.
+- Which small groups are folded, and the place and color of the groups after folding. A test judges generated trees' tables against those without `--small`, and another reads the example's folded chart back.
+- That an own group is opened only if it has to be, that each column has the right name, and the order of a group's pieces. A test works these out again for generated trees and files.
 - Own groups' colors, and that they stay the same from run to run. Generated colors and shades must be over 0.07 apart in Oklab, which doesn't allow for color blindness.
 - The printed table. On generated trees, a test finds each column's items from its name and the line under the table alone. It checks that every item is in one column, that the figures are those items' sums, and that no column hides opposite movements. A script adds up the rows for 2,000 items over 50 years, with and without `--restarts`, with `--small`, and in own groups.
 - The chart. Tests read the SVG back by its own scale, and compare every bar, the line, the labels and their colors, the months, the years and the marks for new weights with the table. The legend and the style are compared with example/two_months.svg. The width of text is estimated, and not measured in any font, so a long name in very wide letters can be cut off at the right edge.
