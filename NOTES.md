@@ -1,7 +1,7 @@
 # Notes
 
 ## Open questions
-- Should `--small` fold a group even if "All other items" would then hide large opposite movements? Its ticket folds every small group, but SPEC.md and rule 5 forbid that, as with Rent at +0.4, Fuel at -0.4 and `--small 0.5`. For now rule 5 wins, so such a group keeps its column. Raising `--large` folds it.
+None.
 
 ## Rules that must always hold
 1. In every month, the printed contributions add up exactly to the printed headline, even across a change of weights.
@@ -17,6 +17,7 @@
 11. With the same file, an own group keeps its color and its place in the order, whatever the prices, the months shown, or the other groups that are opened.
 12. `--small` never changes a month's headline.
 13. With `--small`, a group that isn't small keeps its name and exactly its items, unless it's "All other items".
+14. Rule 5 outranks `--small`: a small group keeps its column if folding it would hide large opposite movements.
 
 ## Other rules
 - A missing index or a year with no weights is refused if a month shown needs it. Nothing is filled in, and the latest months are never dropped in silence.
