@@ -961,3 +961,54 @@ test "a reader that goes away ends the tool with 141" with scenarios {
     expect process.wait_for_exit(1m) == 141
   })
 }
+
+const with_total = """
+  code,path,2024,2025
+  cpi,Overall index,1000,1000
+  bread,Food > Bread,200,190
+  meat,Food > Meat,100,110
+  rent,Rent,300,309.9
+  fuel,Fuel,100,90
+  fares,Fares,100,100
+  books,Books,200,200
+  """
+
+test "a row for the total is refused" with scenarios {
+  indexes = """
+    month,cpi,bread,meat,rent,fuel,fares,books
+    2023-12,100,100,100,100,100,100,100
+    2024-12,103.4,105,104,104,102,102,102
+    """
+  problem = `"Overall index" looks like a total, since it weighs as much as all the other rows`
+  advice = "Remove it or, if it's a real item, put it under a branch"
+  with_tool(() => {
+    expect run_with(with_total, indexes, "")
+      == refusal("in the basket, line 2: {problem}. {advice}")
+  })
+}
+
+test "an item under a branch may be half of the basket" with scenarios {
+  goods = """
+    code,path,2024
+    rent,Housing > Rent,50
+    bread,Bread,10
+    meat,Meat,10
+    fuel,Fuel,10
+    fares,Fares,10
+    books,Books,5
+    toys,Toys,5
+    """
+  indexes = """
+    month,rent,bread,meat,fuel,fares,books,toys
+    2023-12,100,100,100,100,100,100,100
+    2024-12,104,105,103,107,101,104,108
+    """
+  expected = """
+    Month    Headline  Rent  Bread  Meat  Fuel  Fares  Books  Toys
+    2024-12      4.20  2.00   0.50  0.30  0.70   0.10   0.20  0.40
+
+    """
+  with_tool(() => {
+    expect run_with(goods, indexes, "") == CommandResult { stdout: expected }
+  })
+}
