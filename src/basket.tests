@@ -109,3 +109,58 @@ test "a blank row of any length is ignored anywhere, but counts as a line" {
   expect parse("{blank}\ncode,path,2024\na,A,1\n{blank}\nb,B,1\n{blank}\n").codes == ["a", "b"]
   expect parse_rows("{blank}\n,A,1") fails Problem.blank_code(3)
 }
+
+// Returns what a user is told about these rows, or none if they're accepted.
+fn complaint(rows: [Text]) -> Text? {
+  _ = parse("code,path,2024,2025\n{rows.join("\n")}") catch e { return "{e}" }
+  none
+}
+
+type Spending = Int where 0 <= it <= 1000
+type Others = List<[Spending; 2]> where 5 <= it.size <= 9
+type Exponent = Int where -9 <= it <= 9
+
+// How a row's weight compares with the sum of the others, in millionths.
+table Share    | millionths: Int {
+  same         | 1_000_000
+  lowest       | 990_000
+  highest      | 1_010_000
+  just_too_low | 989_999
+  just_too_big | 1_010_001
+}
+
+test "by whole numbers, a total is refused in any row and on any scale, and nothing else is" (
+  others: Others,
+  shares: [Share; 2],
+  place: u8,
+  exponent: Exponent,
+  is_under_branch: Bool,
+) {
+  sums = [0, 1].map(year => others.sum(weights => Int(weights[year])))
+  var rows = List.filled_by(others.size, at => {
+    "{at},Goods > {at},{others[at][0]}e{exponent},{others[at][1]}e{exponent}"
+  })
+
+  at = Int(place) % (rows.size + 1)
+  cells = [0, 1].map(year => "{sums[year] * shares[year].millionths}e{exponent - 6}")
+  rows.insert(at, "t,{if is_under_branch { "Home > " } else { "" }}Total,{cells.join(",")}")
+
+  years = [0, 1].filter(year => sums[year] > 0)
+  is_close = years.all(year => (shares[year].millionths - 1_000_000).abs() <= 10_000)
+  if others.size >= 6 and not is_under_branch and not years.is_empty() and is_close {
+    expect complaint(rows)?.starts_with("line {at + 2}: Total looks like a total") == true
+  } else {
+    expect complaint(rows) is none
+  }
+}
+
+test "a year with no weights has no say, and a basket with none has no total" {
+  (weight, is_refused) = each(("1", true), ("", false))
+  others = List.filled_by(6, at => "{at},{at},,{if at < 3 { weight } else { "" }}")
+  rows = others + ["t,Total,0,{if is_refused { 3 } else { 0 }}"]
+  expect (complaint(rows) is not none) == is_refused
+}
+
+test "weights that are too large to add up don't make a row a total" {
+  expect complaint(List.filled_by(7, at => "{at},{at},1e308,1e308")) is none
+}
