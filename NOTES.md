@@ -24,6 +24,7 @@ None.
 - Empty years and months before the data starts are skipped. One that comes later is missing data, even if it's the December that the first year needs.
 - The year 0000 is never shown, even with `--restarts`, since it has no December before it.
 - Rows may come in any order. Blank rows, and price columns that the basket doesn't name, are ignored.
+- A row with no weight counts among a total's six other rows. A basket with no weights has no total, and if two rows look like one, the first is named.
 - The columns are the same in every month of one run. The groups that the program chooses, an own group's pieces, and the colors of both depend on the months shown.
 - There are fewer groups than were asked for if no group has two parts that ever move.
 - Without `--own-groups`, groups are listed, and stacked outward from zero, in the basket's order. "All other items" is last, and gray.

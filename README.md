@@ -40,6 +40,8 @@ The **basket** has a row for each item, with its place in the tree and its weigh
     bread,Food > Bread,30,28
     gas,Housing > Energy > Gas,45,51
 
+**Leave out any row for the total,** which would halve every contribution. A row is refused as a total if its path is a single name, the basket has at least six other rows, and in every year with weights its weight is within 1% of the sum of theirs. If it's a real item, put it under a branch, as in `Housing > Rent`. Any other total goes unnoticed, such as one in a smaller basket, one under a branch, or one beside a second total.
+
 A `>` always starts a new level, so a name has to say "over 2 l", and not ">2 l". Names that differ in look-alike letters, such as a Latin and a Cyrillic o, are different names. There's no warning of either.
 
 The **prices** have a row for each month and a column for each item's code. Indexes must run on from year to year, unless `--restarts` is given. **The program can't tell when the wrong kind is used,** and then prints wrong figures with no warning.

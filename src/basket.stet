@@ -3,6 +3,7 @@
 //     code,path,2024,2025
 //     bread,Food > Bread,30,28
 //     gas,Housing > Energy > Gas,45,51
+import math
 import ./sheet { Sheet }
 import ./spelling { Spellings }
 
@@ -54,6 +55,7 @@ pub type Problem =
   | blank_name(line: Int)
   | path_taken(line: Int, path: Text)
   | bad_weight(line: Int, cell: Text)
+  | total(line: Int, name: Text)
   | no_items
 
 pub Problem is Shown {
@@ -66,6 +68,11 @@ pub Problem is Shown {
       :blank_name(line) => "line {line}: the path has a blank name"
       :path_taken(line, path) => "line {line}: {path} is an item, so it can be on only one line"
       :bad_weight(line, cell) => "line {line}: the weight {cell} isn't a number from 0 up"
+      :total(line, name) => {
+        reason: LogLine = "since it weighs as much as all the other rows"
+        advice: LogLine = "Remove it or, if it's a real item, put it under a branch"
+        "line {line}: {name} looks like a total, {reason}. {advice}"
+      }
       :no_items => "there are no items"
     }
   }
@@ -79,6 +86,7 @@ pub fn parse(text: Str) -> Basket {
   if Set.of(years).size < years.size { fail rows.error(:duplicate_column) }
 
   var codes = Set<Text>(), tree = Tree {}, names = Spellings(), weights = Map<Int, List<F64>>()
+  var lines = List<Int>()  // by item
   while rows.next() {
     invariant tree.paths.size == codes.size
 
@@ -88,6 +96,7 @@ pub fn parse(text: Str) -> Basket {
 
     tree.add(parse_path(rows.cell(1), rows.line(), edit names), rows.line())
     codes.add(code)
+    lines.push(rows.line())
     for column, year in years {
       weights.get_or_insert(year, []).push(parse_weight(rows.cell(column + 2), rows.line()))
     }
@@ -95,8 +104,31 @@ pub fn parse(text: Str) -> Basket {
 
   if codes.is_empty() { fail Problem.no_items }
   weights.retain((_, by_item) => by_item.any(weight => weight > 0.0))
+  if find_total(tree.paths, weights) is some(item) {
+    fail Problem.total(lines[item], tree.paths[item][0])
+  }
+
   branches = tree.items_below.map((path, items) => Branch { path, items })
   Basket { codes: codes.keys(), paths: tree.paths, branches, weights }
+}
+
+// In a smaller basket, a real item is too likely to weigh as much as the others.
+const fewest_rows_beside_total = 6
+
+// This is 1%, and just enough more that floating point can't push exactly 1% outside it.
+const total_margin = 0.01 + 1e-14
+
+// Published weights often have a row for the total, which would halve every contribution.
+fn find_total(paths: [List<Text>], weights: Map<Int, List<F64>>) -> Item? {
+  if paths.size - 1 < fewest_rows_beside_total or weights.is_empty() { return none }
+
+  var suspects = List.filled_by(paths.size, item => item).filter(item => paths[item].size == 1)
+  for _, by_item in weights {
+    sum = math.exact_sum(by_item)
+    suspects.retain(item => (by_item[item] / (sum - by_item[item])).is_near(1.0, total_margin))
+  }
+
+  suspects.first()
 }
 
 type Tree { paths: List<List<Text>> = [], items_below: Map<List<Text>, List<Item>> = Map() }
