@@ -1012,3 +1012,33 @@ test "an item under a branch may be half of the basket" with scenarios {
     expect run_with(goods, indexes, "") == CommandResult { stdout: expected }
   })
 }
+
+fn line_break_in(file: Str, line: Int) -> CommandResult {
+  refusal("in the {file}, line {line}: a cell has a line break. A stray quote may be the cause")
+}
+
+test "two stray quotes can't swallow a month, an item or a group's row" with scenarios {
+  goods = """
+    code,path,2024,2025
+    bread,Food > Bread,20,20
+    meat,Food > Meat,40,40
+    rent,Rent,40,40
+    """
+  indexes = """
+    month,bread,meat,rent,note
+    2023-12,100,100,100,final
+    2024-01,100,100,100,final
+    2024-02,100,100,100,final
+    2024-12,105,102,101.75,estimate
+    2025-01,106,102,102,"
+    2025-02,107,103,102,"
+    """
+  with_tool(() => {
+    expect run_with(goods, indexes, "") == line_break_in("prices", 6)
+
+    strays = goods.replace("Food > Bread", `"Food > Bread`).replace("Meat", `32"`)
+    expect run_with(strays, indexes.replace(`"`, ""), "") == line_break_in("basket", 2)
+    expect run_own("group,path\nCore,\n\"Food,Food\nHomes\",Housing", all_rising)
+      == line_break_in("groups", 3)
+  })
+}
