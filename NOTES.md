@@ -18,12 +18,14 @@ None.
 12. `--small` never changes a month's headline.
 13. With `--small`, a group that isn't small keeps its name and exactly its items, unless it's "All other items".
 14. Rule 5 outranks `--small`: a small group keeps its column if folding it would hide large opposite movements.
+15. No row of a file is lost in silence inside another row's cell.
 
 ## Other rules
 - A missing index or a year with no weights is refused if a month shown needs it. Nothing is filled in, and the latest months are never dropped in silence.
 - Empty years and months before the data starts are skipped. One that comes later is missing data, even if it's the December that the first year needs.
 - The year 0000 is never shown, even with `--restarts`, since it has no December before it.
 - Rows may come in any order. Blank rows, and price columns that the basket doesn't name, are ignored.
+- A line break in a cell is an LF or a CR, and is refused even in a row that's otherwise blank. Unicode's other line separators count as spaces.
 - A row with no weight counts among a total's six other rows. A basket with no weights has no total, and if two rows look like one, the first is named.
 - The columns are the same in every month of one run. The groups that the program chooses, an own group's pieces, and the colors of both depend on the months shown.
 - There are fewer groups than were asked for if no group has two parts that ever move.

@@ -54,6 +54,8 @@ An index that runs on may have any base. An item needs one from the December bef
 
 With `--restarts`, each cell is the item's price in that month, where its price in the December before that year is exactly 100. December's cell ends its own year: 105 in 2024-12 is 5% above 2023-12, and 102 in 2025-01 is 2% above 2024-12. An item needs cells only for the years in which it has a weight, and the file needs no row for the December before its first year.
 
+**No cell may have a line break in it,** in these files or the groups file, even in a heading or an ignored column. CSV allows one between quotes, but then two stray quotes could swallow a row. The refusal names the line on which the row starts.
+
 ## Folding thin bands
 With `--small POINTS`, groups are chosen as usual, and then the small ones go into "All other items", which is added if there's none. A group is small if its unrounded contribution, up or down, is less than POINTS in every month shown. The option can't be used with `--own-groups`.
 

@@ -47,7 +47,7 @@ test "no spending can be listed twice" {
 }
 
 test "names that differ only in their spacing are one name" {
-  basket = parse_rows("a,Home  energy > Gas,1\nb,\"Home\nenergy > Oil\",1")
+  basket = parse_rows("a,Home  energy > Gas,1\nb,\"Home\tenergy > Oil\",1")
   expect basket.branches[0] == Branch { path: ["Home energy"], items: [0, 1] }
   expect parse_rows("a,A B,1\nb,A\tB,1") fails Problem.path_taken(3, "A B")
 }
@@ -62,7 +62,12 @@ fn shape(paths: [Text]) -> List<List<Item>>? {
 test "no space or unseen character in all of Unicode makes a new name" {
   for code in 0..=0x10ffff {
     letter = Char.of(u32(code)) else continue
-    if letter.is_space() { expect shape(["A B > C", "A{letter}B > D"])?.size == 3 }
+    if letter is '\n' | '\r' {
+      expect parse_rows("a,\"A{letter}B\",1") fails sheet.LineBreakInCell { line: 2 }
+    } else if letter.is_space() {
+      expect shape(["A B > C", "A{letter}B > D"])?.size == 3
+    }
+
     if unicode.is_default_ignorable(letter) {
       expect shape(["AB > C", "A{letter}B > D"])?.size == 3
       expect parse_rows("a,{letter},1") fails Problem.blank_name(2)

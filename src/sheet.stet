@@ -4,6 +4,15 @@ import csv
 
 pub type Sheet { pub readonly headings: List<Text>, reader: csv.Reader }
 
+// A quoted cell may span lines in CSV, but then two stray quotes swallow the rows between them.
+pub data LineBreakInCell { line: Int }
+
+pub LineBreakInCell is Shown {
+  fn text(self) -> LogLine {
+    "line {@line}: a cell has a line break. A stray quote may be the cause"
+  }
+}
+
 pub fn Sheet.new(text: Str) -> Sheet {
   var reader = csv.reader(text, ','), headings = List<Text>()
   if next_filled(edit reader) { headings = reader.row.map(cell => "{cell.trim()}") }
@@ -26,6 +35,10 @@ pub fn Sheet.error(self, kind: csv.ErrorKind) -> csv.ParseError {
 
 fn next_filled(edit reader: csv.Reader) -> Bool {
   while reader.next() {
+    if reader.row.any(cell => cell.has('\n') or cell.has('\r')) {
+      fail LineBreakInCell { line: reader.line }
+    }
+
     if not reader.row.all(cell => cell.is_blank()) { return true }
   }
 

@@ -32,3 +32,11 @@ test "wherever quotes fall, each line is a row of its own, or the file is refuse
     expect rows.any(row => row.any(cell => not cell.is_whole))
   }
 }
+
+test "a line break is refused in a heading, at a cell's end and in a row that's blank or short" {
+  cell = "\"{each("\n", "\r\n", "\r")}\""
+  expect Sheet("\na,{cell}") fails LineBreakInCell { line: 2 }
+
+  var rows = Sheet("a,b\n\n{each("1,", ",", "")}{cell}")
+  expect rows.next() fails LineBreakInCell { line: 3 }
+}
