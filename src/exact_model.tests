@@ -1,0 +1,154 @@
+// These tests draw baskets of round figures, which often reach --large exactly. The program reads
+// them as files, and its groups are judged by whole numbers, which have no error.
+import ./basket { Basket, Item }
+import ./breakdown { Settings }
+import ./grouping { Group }
+import ./helpers { month }
+import ./linking { Change }
+import ./own_groups
+import ./points { Nanopoints }
+import ./prices
+
+// An item, with its rise in 2024 and in 2025. A branch's items may be rows apart.
+data Good { parents: Parents, weight: Few, percents: [Rise; 2] }
+type Parents = List<Bool> where it.size <= 2
+type Few = Int where 1 <= it <= 3
+type Rise = Int where -3 <= it <= 3
+
+// Weights are multiples of `unit`, and a last item that never moves brings their sum to `total`. So
+// a contribution is a whole number of shares, each of unit / total points, which nanopoints can't
+// hold.
+table Scale  | unit: Int | total: Int {
+  thirtieths | 10        | 300
+  sevenths   | 10        | 700
+  halves     | 33        | 1024
+}
+
+// It's rounded down, so that this many shares reach it.
+fn Scale.limit(self, shares: Int) -> Nanopoints { shares * @unit * points.one_point / @total }
+
+// `large` is in shares.
+data Sample { goods: Goods, scale: Scale, large: Shares }
+type Goods = List<Good> where 3 <= it.size <= 10
+type Shares = Int where 1 <= it <= 9
+
+fn Sample.items(self) -> Group { List.filled_by(@goods.size + 1, item => item) }
+
+fn Sample.path(self, item: Item) -> List<Text> {
+  good = @goods.get(item) else return ["Flat", "{item}"]
+  good.parents.map(is_food => if is_food { "Food" } else { "Home" }) + ["{item}"]
+}
+
+fn Sample.weight(self, item: Item) -> Int {
+  good = @goods.get(item) else return @scale.total - @goods.sum(good => good.weight * @scale.unit)
+  good.weight * @scale.unit
+}
+
+fn Sample.percent(self, item: Item, year: Int) -> Int { @goods.get(item)?.percents[year] else 0 }
+
+fn Sample.shares(self, items: [Item], year: Int) -> Int {
+  items.sum(item => @weight(item) * @percent(item, year)) / @scale.unit
+}
+
+// Each branch's items, in the order in which the basket names the branches.
+fn Sample.branches(self) -> List<Group> {
+  var below = Map<List<Text>, Group>()
+  for item in @items() {
+    path = @path(item)
+    for depth in 1..=path.size { below.get_or_insert(copy path[..depth], []).push(item) }
+  }
+
+  below.values()
+}
+
+fn split(group: Group, branch: Group) -> (Group, Group) {
+  (group.filter(item => branch.has(item)), group.filter(item => not branch.has(item)))
+}
+
+// The most that the branch and the rest of the group move against each other in one month.
+fn Sample.canceled(self, group: Group, branch: Group) -> Int {
+  (inside, rest) = split(group, branch)
+  var most = 0
+  for year in 0..2 {
+    (a, b) = (@shares(inside, year), @shares(rest, year))
+    most = max(most, min(max(a, b), -min(a, b)))
+  }
+
+  most
+}
+
+fn Sample.hides_something(self, group: Group) -> Bool {
+  @branches().any(branch => @canceled(group, branch) >= @large)
+}
+
+// One way to write a sample's files. The weights are multiplied by `factor` thousandths.
+data Writing { restarts: Bool, bases: [Base; 11], factor: Base }
+type Base = Int where 1 <= it <= 2000
+
+// Returns the changes in December 2024 and December 2025.
+fn Sample.read(self, writing: Writing) -> (Basket, List<Change>) {
+  var weights = "code,path,2024,2025"
+  var rows: List<Text> = ["month", "2023-12", "2024-12", "2025-12"]
+  for item in @items() {
+    weight = "{@weight(item) * writing.factor}e-3"
+    weights.add("\n{item},{@path(item).join(">")},{weight},{weight}")
+
+    (base, first, second) = (writing.bases[item], 100 + @percent(item, 0), 100 + @percent(item, 1))
+    rows[0].add(",{item}")
+    rows[1].add(",{base}")
+    rows[2].add(if writing.restarts { ",{first}" } else { ",{base * first}e-2" })
+    rows[3].add(if writing.restarts { ",{second}" } else { ",{base * first * second}e-4" })
+  }
+
+  tree = basket.parse(weights)
+  indexes = prices.parse(rows.join("\n"), tree.codes, writing.restarts)
+  decembers = [month("2024-12"), month("2025-12")]
+  changes = decembers[..].map(when => linking.twelve_month_change(tree, indexes, when))
+  (tree, changes)
+}
+
+// `small` is in shares.
+fn Sample.settings(self, groups: Int, small: Int? = none) -> Settings {
+  Settings {
+    groups,
+    large: @scale.limit(@large),
+    decimals: 2,
+    small: small.map(shares => @scale.limit(shares)),
+  }
+}
+
+fn Sample.shown(self, writing: Writing, settings: Settings) -> List<Group> {
+  (tree, changes) = @read(writing)
+  breakdown.explain(tree, changes, settings).groups
+}
+
+// The two own groups are Food, if there's any, and the rest.
+fn Sample.own_groups(self) -> List<Group> {
+  (food, rest) = split(@items(), @items().filter(item => @path(item)[0] == "Food"))
+  if food.is_empty() { [rest] } else { [food, rest] }
+}
+
+fn Sample.shown_own(self, writing: Writing) -> List<Group> {
+  (tree, changes) = @read(writing)
+  file = "group,path\n{if @own_groups().size == 2 { "Food,Food\n" } else { "" }}Core,"
+  breakdown.explain_own(tree, changes, @settings(8), own_groups.parse(file, tree)).groups
+}
+
+type Wanted = Int where 1 <= it <= 11
+
+test "by whole numbers, no group hides movements of --large, whatever the options" (
+  goods: Goods,
+  scale: Scale,
+  writing: Writing,
+  wanted: Wanted,
+  small: Shares,
+) {
+  for large in 1..=9 {
+    sample = Sample { goods, scale, large }
+    groups = sample.shown(writing, sample.settings(1))
+      + sample.shown(writing, sample.settings(wanted))
+      + sample.shown(writing, sample.settings(wanted, small))
+      + sample.shown_own(writing)
+    expect groups.first_where(group => sample.hides_something(group)) is none
+  }
+}
