@@ -8,7 +8,7 @@ None.
 2. The headline is the twelve-month change of the linked index, however the items are grouped. New weights alone never move it.
 3. Rounding never moves a contribution by a whole last digit, turns its sign, or blames a group that contributed nothing.
 4. Every item belongs to exactly one displayed group, and a reader can tell which from the names and the lines under the table.
-5. No displayed group hides large opposite movements.
+5. No displayed group hides large opposite movements, and exactly `--large` is large.
 6. Bars stack above and below zero without covering each other, and no label covers another.
 7. The chart shows the same groups, months and amounts as the table, and each label has its band's color.
 8. The same prices give the same headline and contributions, whether their indexes run on, or restart and are read with `--restarts`. The rules above hold for both kinds.

@@ -115,10 +115,12 @@ A piece is named by the lowest branch that holds it, as in "Energy > Gas", or "E
 
 Many small opposite movements don't open a group unless the tree gathers them: a branch has to add them up to a large one, or together they have to offset a large one. So twenty items at +0.2 and twenty at -0.2, all directly under Food, can cancel from view. To see them, lower `--large` or add branches.
 
+**Tiny differences.** In choosing groups, an amount counts as equal to another if it's short by no more than 0.00000000005 points plus a trillionth of the other. That allows for floating point, so exactly `--large` is large, whatever the order of the rows.
+
 **Rounding.** The headline is rounded by itself, with halves away from zero. Contributions are rounded down, and those that lost most are rounded up until they meet it. Own groups are rounded whole, and an opened group's pieces are then rounded the same way to meet its figure.
 
 ## What's proved, and what's tested
-The proofs start from each item's path and its contribution, which is worked out in floating point and kept to a billionth of a point. That step is only tested, and a sum of items can be a few billionths off. So a movement of exactly `--large` can be missed (see [REVIEWS.md](REVIEWS.md)).
+The proofs start from each item's path and its contribution, which is worked out in floating point and then kept twice: to a billionth of a point for printing, and to a billionth of that for choosing groups. That step is only tested, and the sum behind a printed figure can be a few billionths off.
 
 From there, these are proved for every run that finishes, with or without `--small` or `--own-groups`:
 - **Sums.** Each month's rounded contributions add up exactly to its rounded headline. That headline is the sum over all items, correctly rounded, whatever the groups are.

@@ -10,9 +10,8 @@ test "a group is small if it stays under the limit, up or down, in every month" 
 }
 
 fn change_of(thirtieths: [Int]) -> Change {
-  unrounded = thirtieths.map(amount => F64(amount) / 30.0)
-  by_item = points.from_floats(unrounded) else panic("a test's movements are modest")
-  Change { month: month("2025-01"), by_item, unrounded }
+  Change.of(month("2025-01"), thirtieths.map(amount => F64(amount) / 30.0))
+    else panic("a test's movements are modest")
 }
 
 test "a nanopoint that was lost between a group's rows doesn't make it small" {

@@ -2,25 +2,30 @@
 // of a group and makes it a group of its own.
 import ./basket { Branch, Item }
 import ./linking { Change }
-import ./points { Nanopoints }
+import ./points { Attopoints, Nanopoints }
 
 pub type Group = List<Item>
 
 // What the choice is based on. A movement is large if it's at least `large`, up or down.
 pub data Evidence { branches: [Branch], changes: [Change], large: Nanopoints } where large > 0
 
+// A movement of exactly `large` counts, even if floating point leaves it a little short.
+fn least_large(large: Nanopoints) -> Attopoints {
+  points.least_equal(points.from_nanopoints(large))
+}
+
 // In no month does a branch move far one way while the rest of its group moves far the other way.
 pub spec fn Evidence.hides_nothing(self, group: [Item]) -> Bool {
   every branch in @branches {
     every change in @changes {
-      not cancels(change, group, shared_items(branch, group), @large)
+      not cancels(change, group, shared_items(branch, group), least_large(@large))
     }
   }
 }
 
 spec fn cancels(change: Change, group: [Item], part: [Item], large: Int) -> Bool {
-  inside = change.exact_contribution(part)
-  rest = change.exact_contribution(group) - inside
+  inside = change.movement_of(part)
+  rest = change.movement_of(group) - inside
   (inside >= large and rest <= -large) or (inside <= -large and rest >= large)
 }
 
@@ -75,8 +80,8 @@ pub proof fn opposites_are_apart(
 ) {
   require evidence.hides_nothing(group) and evidence.changes.has(change)
   require evidence.branches.has(up) and evidence.branches.has(down)
-  claim change.exact_contribution(shared_items(up, group)) < evidence.large
-    or change.exact_contribution(shared_items(down, group)) > -evidence.large
+  claim change.movement_of(shared_items(up, group)) < evidence.large * points.one_nanopoint
+    or change.movement_of(shared_items(down, group)) > -evidence.large * points.one_nanopoint
 }
 
 // Splits a group until none of its pieces hides large opposite movements.
@@ -130,35 +135,36 @@ fn Evidence.parts_of(self, group: Group) -> List<Group> {
 pub fn Evidence.allows(self, group: Group) -> Bool {
   claim result == @hides_nothing(group)
 
-  parts = @parts_of(group)
+  (parts, limit) = (@parts_of(group), least_large(@large))
   @changes.all(change => {
-    whole = change.contribution(group)
+    whole = change.movement(group)
     parts.all(part => {
-      inside = change.contribution(part)
-      canceled(inside, whole - inside) < @large
+      inside = change.movement(part)
+      canceled(inside, whole - inside) < limit
     })
   })
 }
 
 // Whether, in some month, one group moves far one way and the other far the other way.
 pub fn Evidence.are_opposed(self, one: Group, other: Group) -> Bool {
-  @changes.any(change => canceled(change.contribution(one), change.contribution(other)) >= @large)
+  limit = least_large(@large)
+  @changes.any(change => canceled(change.movement(one), change.movement(other)) >= limit)
 }
 
 // Returns the part that cancels most against the rest of the group, if that amount is large.
 fn Evidence.most_canceled(self, group: Group) -> Group? {
   claim if result is none { @hides_nothing(group) }
 
-  parts = @parts_of(group)
-  var worst: Group? = none, most = @large - 1
+  (parts, limit) = (@parts_of(group), least_large(@large))
+  var worst: Group? = none, most = limit - 1
   for change in @changes {
-    whole = change.contribution(group)
+    whole = change.movement(group)
     for at, part in parts {
       invariant if worst is none {
-        most < @large and every seen in parts[..at] { not cancels(change, group, seen, @large) }
+        most < limit and every seen in parts[..at] { not cancels(change, group, seen, limit) }
       }
 
-      inside = change.contribution(part)
+      inside = change.movement(part)
       amount = canceled(inside, whole - inside)
       if amount > most { (worst, most) = (part, amount) }
     }
@@ -168,7 +174,7 @@ fn Evidence.most_canceled(self, group: Group) -> Group? {
 }
 
 // How much of each of two movements is lost from view when they're added.
-fn canceled(a: Nanopoints, b: Nanopoints) -> Nanopoints {
+fn canceled(a: Attopoints, b: Attopoints) -> Attopoints {
   if (a < 0) == (b < 0) { 0 } else { min(a.abs(), b.abs()) }
 }
 

@@ -6,11 +6,16 @@
 // change. This is Ribe's method.
 import time { YearMonth }
 import ./basket { Basket, Item }
-import ./points { Nanopoints }
+import ./points { Attopoints, Nanopoints }
 import ./prices { Prices }
 
 // The twelve months that end in `month`. `unrounded` has the points that `by_item` was made from.
-pub data Change { month: YearMonth, by_item: List<Nanopoints>, unrounded: List<F64> }
+pub data Change {
+  month: YearMonth,
+  by_item: List<Nanopoints>,
+  unrounded: List<F64>,
+  movements: List<Attopoints>,  // the same contributions, for choosing groups
+}
 
 pub fn Change.headline(self) -> Nanopoints { @by_item.sum() }
 
@@ -24,6 +29,19 @@ pub fn Change.contribution(self, items: [Item]) -> Nanopoints {
 
 pub spec fn Change.exact_contribution(self, items: [Item]) -> Int {
   items.sum(item => @by_item.get(item) else 0)
+}
+
+// The items' contribution, untouched by how the other items were rounded.
+pub fn Change.movement(self, items: [Item]) -> Attopoints {
+  claim result == @movement_of(items)
+
+  var total: Attopoints = 0
+  for item in items { total += @movements[item] }
+  total
+}
+
+pub spec fn Change.movement_of(self, items: [Item]) -> Int {
+  items.sum(item => @movements.get(item) else 0)
 }
 
 // The size of the items' contribution, up or down, to the nearest nanopoint. `contribution` can be
@@ -76,8 +94,14 @@ pub fn twelve_month_change(basket: Basket, prices: Prices, month: YearMonth) -> 
     100.0 * (first.by_item[item] + first.growth * second.by_item[item])
   })
 
-  by_item = points.from_floats(contributions) else fail Problem.out_of_range(month)
-  Change { month, by_item, unrounded: contributions }
+  Change.of(month, contributions) else fail Problem.out_of_range(month)
+}
+
+// Takes each item's contribution in points. Returns none if they're too large to hold.
+pub fn Change.of(month: YearMonth, contributions: [F64]) -> Change? {
+  by_item = try points.from_floats(contributions)
+  movements = contributions.map(value => points.to_attopoints(value))
+  Change { month, by_item, unrounded: contributions, movements }
 }
 
 // A stretch under one year's weights. Its items' parts add up to `growth - 1`.

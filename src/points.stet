@@ -26,6 +26,29 @@ pub fn from_floats(points: [F64]) -> List<Nanopoints>? {
 
 pub fn to_float(amount: Nanopoints) -> F64 { F64(amount) / F64(one_point) }
 
+// Billionths of a nanopoint. An item's nanopoints take up the rounding of the rows before it, which
+// suits printing. Groups are chosen by these, which depend on the item alone.
+pub type Attopoints = i128
+
+pub const one_nanopoint = 1_000_000_000
+
+pub fn to_attopoints(value: F64) -> Attopoints {
+  require value.abs() <= max_movement
+
+  whole = value.trunc().to_int() else panic("it's within the limit")
+  fraction = ((value - value.trunc()) * 1e18).round().to_int() else panic("it's under a point")
+  i128(whole) * one_point * one_nanopoint + fraction
+}
+
+pub fn from_nanopoints(amount: Nanopoints) -> Attopoints { i128(amount) * one_nanopoint }
+
+// Amounts that should be equal can come out of floating point a little apart, though by far less
+// than this plus a trillionth of their size.
+const noise = one_nanopoint / 20
+
+// The least that counts as equal to `amount`.
+pub fn least_equal(amount: Attopoints) -> Attopoints { amount - noise - amount / 1_000_000_000_000 }
+
 // How many decimal places are printed. Three more are kept, so that float noise stays out of sight.
 pub type Decimals = Int where 0 <= it <= 6
 
