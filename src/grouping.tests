@@ -46,6 +46,16 @@ test "a rise and a later fall both earn a color" {
     == [[0, 1, 2, 3, 4], [5]]
 }
 
+test "in a tie for opening a group, the first branch wins, whichever month it moves in" {
+  (toys_fall, food_falls) = ([3, 0, 3, 0, 0, -5], [-5, 0, 3, 0, 0, 3])
+  months = each([toys_fall, food_falls], [food_falls, toys_fall])
+  expect groups_for([months[0], months[1]]) == [[0, 1], [2, 3, 4, 5]]
+}
+
+test "in a tie for a color, the first branch wins, whichever group it's in" {
+  expect groups_for([[3, 0, 3, 3, 3, 3]], wanted: 3) == [[0, 1], [2, 3, 4], [5]]
+}
+
 test "what never moves gets no color" {
   expect groups_for([[0, 0, 0, 0, 0, 0]], wanted: 6).size == 1
   expect groups_for([[4, 0, 0, 0, 0, 3]], wanted: 6).size == 2

@@ -1094,3 +1094,23 @@ test "exactly --large opens the whole basket, and keeps a group from being folde
       == CommandResult { stdout: if options == "--groups 1" { opened } else { folded } }
   })
 }
+
+test "of two items that tie for a color, the first is named, with either kind" with scenarios {
+  (rows, option) = each(
+    ("2023-12,129,111,125\n2024-01,129,111,125\n2024-12,135.45,116.55,126.25", ""),
+    ("2024-01,100,100,100\n2024-12,105,105,101", "--restarts"),
+  )
+  goods = "code,path,2024\nfood,Food,237\nrent,Rent,237\nfuel,Fuel,550\n"
+  expected = """
+                             All other
+    Month    Headline  Food      items
+    2024-12      2.85  1.16       1.69
+
+    All other items: Rent; Fuel
+
+    """
+  with_tool(() => {
+    expect run_with(goods, "month,food,rent,fuel\n{rows}", "--groups 2 {option}")
+      == CommandResult { stdout: expected }
+  })
+}
