@@ -1,5 +1,5 @@
-// These tests draw baskets of round figures, which often reach --large exactly. The program reads
-// them as files, and its groups are judged by whole numbers, which have no error.
+// These tests draw baskets of round figures, which often tie or reach --large exactly. The program
+// reads them as files, and its groups are judged by whole numbers, which have no error.
 import ./basket { Basket, Item }
 import ./breakdown { Settings }
 import ./grouping { Group }
@@ -81,6 +81,36 @@ fn Sample.hides_something(self, group: Group) -> Bool {
   @branches().any(branch => @canceled(group, branch) >= @large)
 }
 
+// In this model, `max_by` gives a tie to the first branch.
+fn Sample.opened(self, group: Group) -> List<Group> {
+  if not @hides_something(group) { return [group] }
+  branch = @branches().max_by(branch => @canceled(group, branch)) else panic("there's an item")
+  (inside, rest) = split(group, branch)
+  @opened(inside) + @opened(rest)
+}
+
+fn Sample.area(self, items: [Item]) -> Int { @shares(items, 0).abs() + @shares(items, 1).abs() }
+
+fn Sample.smaller_band(self, group: Group, branch: Group) -> Int {
+  (inside, rest) = split(group, branch)
+  min(@area(inside), @area(rest))
+}
+
+fn Sample.expected(self, wanted: Int) -> List<Group> {
+  var groups = @opened(@items())
+  while groups.size < wanted {
+    pairs = @branches().flat_map(branch => groups.map(group => (group, branch)))
+    (best, branch) =
+      pairs.max_by(((group, part)) => @smaller_band(group, part)) else panic("there's an item")
+    if @smaller_band(best, branch) == 0 { break }
+
+    (inside, rest) = split(best, branch)
+    groups = groups.filter(group => group != best) + @opened(inside) + @opened(rest)
+  }
+
+  groups
+}
+
 // One way to write a sample's files. The weights are multiplied by `factor` thousandths.
 data Writing { restarts: Bool, bases: [Base; 11], factor: Base }
 type Base = Int where 1 <= it <= 2000
@@ -150,5 +180,30 @@ test "by whole numbers, no group hides movements of --large, whatever the option
       + sample.shown(writing, sample.settings(wanted, small))
       + sample.shown_own(writing)
     expect groups.first_where(group => sample.hides_something(group)) is none
+  }
+}
+
+test "by whole numbers, the first branch wins every tie, however the files are written" (
+  sample: Sample,
+  writing: Writing,
+) {
+  for wanted in 1..=sample.items().size {
+    expect sample.shown(writing, sample.settings(wanted)).sorted()
+      == sample.expected(wanted).sorted()
+  }
+
+  expect sample.shown_own(writing).sorted()
+    == sample.own_groups().flat_map(group => sample.opened(group)).sorted()
+}
+
+test "the same groups are folded, however the files are written" (
+  sample: Sample,
+  writings: [Writing; 2],
+  wanted: Wanted,
+) {
+  for small in 1..=9 {
+    // With 1,024 as the total, an odd number of shares is half a nanopoint short of this.
+    settings = Settings { ..sample.settings(wanted), small: sample.scale.limit(small) + 1 }
+    expect sample.shown(writings[0], settings) == sample.shown(writings[1], settings)
   }
 }
