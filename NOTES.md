@@ -19,12 +19,13 @@ None.
 13. With `--small`, a group that isn't small keeps its name and exactly its items, unless it's "All other items".
 14. Rule 5 outranks `--small`: a small group keeps its column if folding it would hide large opposite movements.
 15. No row of a file is lost in silence inside another row's cell.
+16. The same prices give the same groups, whatever the indexes' kind or base, or the weights' scale.
 
 ## Other rules
 - A missing index or a year with no weights is refused if a month shown needs it. Nothing is filled in, and the latest months are never dropped in silence.
 - Empty years and months before the data starts are skipped. One that comes later is missing data, even if it's the December that the first year needs.
 - The year 0000 is never shown, even with `--restarts`, since it has no December before it.
-- Rows may come in any order. Blank rows, and price columns that the basket doesn't name, are ignored.
+- Rows may come in any order, though the basket's order settles ties. Blank rows, and price columns that the basket doesn't name, are ignored.
 - A line break in a cell is an LF or a CR, and is refused even in a row that's otherwise blank. Unicode's other line separators count as spaces.
 - A row with no weight counts among a total's six other rows. A basket with no weights has no total, and if two rows look like one, the first is named.
 - The columns are the same in every month of one run. The groups that the program chooses, an own group's pieces, and the colors of both depend on the months shown.
@@ -32,7 +33,8 @@ None.
 - Without `--own-groups`, groups are listed, and stacked outward from zero, in the basket's order. "All other items" is last, and gray.
 - When small groups can't all be folded, the thinnest is the one whose largest contribution, up or down, is least, or the earlier in a tie. With no "All other items", the thinnest that fits with another starts it.
 - Beside any other group, folded groups are "All other items", even if they're all in one branch or make up the whole of it.
-- A group that's less than half a billionth of a point short of `--small` counts as reaching it.
+- A group that's half a billionth of a point short of `--small`, or less, counts as reaching it. That's on top of README.md's tiny differences.
+- In a tie, what a group has left of a branch takes that branch's place in the basket, even if it's one item from a later row.
 - Up to 30 groups have colors that can be told apart. Later ones are closer, and without `--own-groups` they repeat after 120.
 - A name that occurs twice in the tree is shown with its whole path.
 - Names are one name if they differ only in the kind or number of spaces between words, in characters that can't be seen, or in how an accent was typed. It's shown as it was first spelled. Capitals and accents count, so "Food" and "food" are two branches.

@@ -111,11 +111,11 @@ A piece is named by the lowest branch that holds it, as in "Energy > Gas", or "E
 ## How it works
 **Linking.** December links the years. A year's weights apply from the December before it, and are taken to be spending at that December's prices. A twelve-month change has one leg up to December under the old weights, and one from December under the new. An item's contribution is its part of the first leg, plus its part of the second times the growth in the first (Ribe's method). The first month that can be shown is December of the first year that has both weights and the previous December's prices. With `--restarts`, it's December of the first year that has weights and whose January isn't earlier than the first month with any index, so a file that begins in 2023-12 or 2024-01 starts at 2024-12.
 
-**Groups.** All items start in one group, or with `--own-groups` in the file's. If, in any month shown, a branch or an item contributes `--large` (0.3 points by default) or more one way while the rest of its group contributes that much the other way, the group is split. Without that option, while there are then fewer than `--groups`, the branch that splits its group into the two most visible bands gets its own color. What's left of a branch is "Rest of" it, and what's left of the basket is "All other items".
+**Groups.** All items start in one group, or with `--own-groups` in the file's. If, in any month shown, a branch or an item contributes `--large` (0.3 points by default) or more one way while the rest of its group contributes that much the other way, the group is split. Without that option, while there are then fewer than `--groups`, the branch that splits its group into the two most visible bands gets its own color. What's left of a branch is "Rest of" it, and what's left of the basket is "All other items". Whenever branches tie, for a color or for opening a group, the one that the basket names first wins, and a branch comes before those under it.
 
 Many small opposite movements don't open a group unless the tree gathers them: a branch has to add them up to a large one, or together they have to offset a large one. So twenty items at +0.2 and twenty at -0.2, all directly under Food, can cancel from view. To see them, lower `--large` or add branches.
 
-**Tiny differences.** In choosing groups, an amount counts as equal to another if it's short by no more than 0.00000000005 points plus a trillionth of the other. That allows for floating point, so exactly `--large` is large, whatever the order of the rows.
+**Tiny differences.** In choosing groups, an amount counts as equal to another if it's short by no more than 0.00000000005 points plus a trillionth of the other. In a chain of near ties for a color, twice that can count as none. This allows for floating point, so that exactly `--large` is large whatever the order of the rows, and a tie is a tie whatever the indexes' kind or base, or the weights' scale.
 
 **Rounding.** The headline is rounded by itself, with halves away from zero. Contributions are rounded down, and those that lost most are rounded up until they meet it. Own groups are rounded whole, and an opened group's pieces are then rounded the same way to meet its figure.
 

@@ -86,7 +86,7 @@ pub fn explain(basket: Basket, changes: [Change], settings: Settings) -> Breakdo
     settings.groups,
   ) {
     naming.title(basket, group).is_catch_all
-      or (settings.small is some(limit) and folding.stays_under(group, changes, F64(limit)))
+      or (settings.small is some(limit) and folding.stays_under(group, changes, limit))
       or any at, shown in result.groups {
         shown == group and result.titles[at] == naming.title(basket, group)
       }
@@ -136,7 +136,7 @@ fn fold_and_name(
   claim every at, title in result.1 { title.describes(basket, result.0[at]) }
   claim every group in groups {
     naming.title(basket, group).is_catch_all
-      or (small is some(limit) and folding.stays_under(group, evidence.changes, F64(limit)))
+      or (small is some(limit) and folding.stays_under(group, evidence.changes, limit))
       or any at, shown in result.0 {
         shown == group and result.1[at] == naming.title(basket, group)
       }

@@ -2,7 +2,7 @@
 import ./basket { Item }
 import ./grouping { Evidence, Group, times_in }
 import ./linking { Change }
-import ./points { Nanopoints }
+import ./points { Attopoints, Nanopoints }
 
 // Returns the groups to merge, with the catch-all if there is one, or none if nothing is to change.
 // They're all the small ones, unless that would hide large opposite movements.
@@ -15,13 +15,13 @@ pub fn choose(
   claim if result is some(chosen) {
     evidence.hides_nothing(items_of(groups, chosen)) and every group in groups {
       if chosen.has(group) {
-        group == catch_all or stays_under(group, evidence.changes, F64(limit))
+        group == catch_all or stays_under(group, evidence.changes, limit)
       }
     }
   }
 
   spec foldable =
-    groups.filter(group => group == catch_all or stays_under(group, evidence.changes, F64(limit)))
+    groups.filter(group => group == catch_all or stays_under(group, evidence.changes, limit))
   claim if foldable.size < 2 {
     result is none
   } else if evidence.hides_nothing(foldable.flat_map(group => group)) {
@@ -36,7 +36,8 @@ pub fn choose(
   if evidence.allows(merge(groups, everyone)) { return everyone }
 
   // The thinnest bands are the least missed, so they go first.
-  queue = candidates.sorted_by(group => peak(group, evidence.changes))
+  order = points.ranked(candidates.map(group => -peak(group, evidence.changes)))
+  queue = order.map(at => candidates[at])
   if catch_all is some(first) { return gather(evidence, groups, first, queue) }
   for first in queue {
     if gather(evidence, groups, first, queue) is some(chosen) { return chosen }
@@ -53,7 +54,7 @@ fn foldable_among(
 ) -> List<Group> {
   claim identical(
     result,
-    groups.filter(group => group == catch_all or stays_under(group, changes, F64(limit))),
+    groups.filter(group => group == catch_all or stays_under(group, changes, limit)),
   )
   claim identical(result, groups.filter(group => result.has(group)))
 
@@ -138,19 +139,25 @@ pub spec fn items_of(groups: [Group], chosen: Set<Group>) -> [Item] {
   groups.filter(group => chosen.has(group)).flat_map(group => group)
 }
 
-pub spec fn stays_under(group: [Item], changes: [Change], limit: F64) -> Bool {
-  every change in changes { change.magnitude_of(group) < limit }
+pub spec fn stays_under(group: [Item], changes: [Change], limit: Nanopoints) -> Bool {
+  every change in changes { change.movement_of(group).abs() < least_reaching(limit) }
 }
 
 // Whether the group contributes less than `limit`, up or down, in every month.
 fn is_small(group: [Item], changes: [Change], limit: Nanopoints) -> Bool {
-  claim result == stays_under(group, changes, F64(limit))
+  claim result == stays_under(group, changes, limit)
 
-  changes.all(change => change.magnitude(group) < F64(limit))
+  least = least_reaching(limit)
+  changes.all(change => change.movement(group).abs() < least)
 }
 
-fn peak(group: [Item], changes: [Change]) -> F64 {
-  var most = 0.0
-  for change in changes { most = max(most, change.magnitude(group)) }
+// A contribution reaches the limit if it does so to the nearest nanopoint.
+fn least_reaching(limit: Nanopoints) -> Attopoints {
+  points.least_equal(points.from_nanopoints(limit) - points.one_nanopoint / 2)
+}
+
+fn peak(group: [Item], changes: [Change]) -> Attopoints {
+  var most: Attopoints = 0
+  for change in changes { most = max(most, change.movement(group).abs()) }
   most
 }

@@ -50,16 +50,14 @@ pub fn Evidence.choose_groups(self, items: Group, wanted: Int) -> List<Group> {
 
   var groups = @open_up(items)
   var offers = groups.map(group => @best_offer(group))  // by group
-  while groups.size < wanted
-      and offers.find_max_by(offer => offer.area) is some(at)
-      and offers[at].area > 0.0 {
+  while groups.size < wanted and find_best(offers) is some(at) {
     // Each group has one offer.
     invariant offers.size == groups.size
 
     // No offer is stale, or kept beside the wrong group.
     invariant every kept, offer in offers { identical(offer, @best_offer(groups[kept])) }
 
-    (inside, rest) = @split(groups.remove(at), offers.remove(at).part)
+    (inside, rest) = @split(groups.remove(at), offers.remove(at).part.items)
 
     // Taking a branch out changes what the others are set against, so they may cancel now.
     pieces = @open_up(inside) + @open_up(rest)
@@ -115,20 +113,28 @@ fn Evidence.split(self, group: Group, part: Group) -> (Group, Group) {
   (group.filter(item => leaving.has(item)), group.filter(item => not leaving.has(item)))
 }
 
-// For each branch that has items in the group, those items.
-fn Evidence.parts_of(self, group: Group) -> List<Group> {
+// The items that a branch has in a group. `branch` is its position in the basket.
+data Part { branch: Int, items: Group }
+
+// There's one for each branch that could split the group.
+fn Evidence.parts_of(self, group: Group) -> List<Part> {
   claim every branch in @branches {
     shared_items(branch, group).is_empty()
-      or any part in result { part == shared_items(branch, group) }
+      or shared_items(branch, group) == group
+      or any part in result { part.items == shared_items(branch, group) }
   }
 
   claim every part in result {
-    any branch in @branches { part == shared_items(branch, group) }
+    any branch in @branches { part.items == shared_items(branch, group) }
   }
 
   members = Set.of(group)
-  parts = @branches.map(branch => branch.items.filter(item => members.has(item)))
-  parts.filter(part => not part.is_empty())
+  parts = List.filled_by(@branches.size, branch => Part {
+    branch,
+    items: @branches[branch].items.filter(item => members.has(item)),
+  })
+
+  parts.filter(part => not part.items.is_empty() and part.items != group)
 }
 
 // Whether the items may be shown as one group.
@@ -137,11 +143,10 @@ pub fn Evidence.allows(self, group: Group) -> Bool {
 
   (parts, limit) = (@parts_of(group), least_large(@large))
   @changes.all(change => {
+    // A part that's this far beyond both zero and the whole is offset by the rest.
     whole = change.movement(group)
-    parts.all(part => {
-      inside = change.movement(part)
-      canceled(inside, whole - inside) < limit
-    })
+    (low, high) = (min(whole, 0) - limit, max(whole, 0) + limit)
+    parts.all(part => low < change.movement(part.items) < high)
   })
 }
 
@@ -155,22 +160,18 @@ pub fn Evidence.are_opposed(self, one: Group, other: Group) -> Bool {
 fn Evidence.most_canceled(self, group: Group) -> Group? {
   claim if result is none { @hides_nothing(group) }
 
-  (parts, limit) = (@parts_of(group), least_large(@large))
-  var worst: Group? = none, most = limit - 1
+  var offers = @parts_of(group).map(part => Offer { part, worth: 0 })
   for change in @changes {
     whole = change.movement(group)
-    for at, part in parts {
-      invariant if worst is none {
-        most < limit and every seen in parts[..at] { not cancels(change, group, seen, limit) }
-      }
-
-      inside = change.movement(part)
-      amount = canceled(inside, whole - inside)
-      if amount > most { (worst, most) = (part, amount) }
+    for edit offer in offers {
+      inside = change.movement(offer.part.items)
+      offer.worth = max(offer.worth, canceled(inside, whole - inside))
     }
   }
 
-  worst
+  limit = least_large(@large)
+  if offers.all(offer => offer.worth < limit) { return none }
+  offers[find_best(offers) else panic("one is large")].part.items
 }
 
 // How much of each of two movements is lost from view when they're added.
@@ -178,32 +179,42 @@ fn canceled(a: Attopoints, b: Attopoints) -> Attopoints {
   if (a < 0) == (b < 0) { 0 } else { min(a.abs(), b.abs()) }
 }
 
+// A part that could be taken out of its group, and how much that would bring into view.
+data Offer { part: Part, worth: Attopoints }
+
+// Returns the position of the offer that's worth most, or none if they're worth nothing. In a tie,
+// the branch that's first in the basket wins.
+fn find_best(offers: [Offer]) -> Int? {
+  most = (try offers.max_by(offer => offer.worth)).worth
+  if points.is_nothing(most) { return none }
+
+  least = points.least_equal(most)
+  offers.find_min_by(offer => (offer.worth < least, offer.part.branch))
+}
+
 // The part of a group that most deserves its own color. A split makes two bands in the chart, and
-// the best one is that whose smaller band has the most area. With an area of 0, none is worth
-// making.
-data Offer { part: Group, area: F64 }
-
+// the best one is that whose smaller band has the most area.
 fn Evidence.best_offer(self, group: Group) -> Offer {
-  var best = Offer { part: [], area: 0.0 }
-  if group.size == 1 { return best }
+  nothing = Offer { part: Part { branch: 0, items: [] }, worth: 0 }
+  if group.size == 1 { return nothing }
 
-  wholes = @changes.map(change => change.contribution(group))
-  for part in @parts_of(group) {
-    area = @smaller_band(part, wholes)
-    if area > best.area { best = Offer { part, area } }
+  parts = @parts_of(group)
+  var areas = List.filled(parts.size, Areas {})  // by part
+  for change in @changes {
+    whole = change.movement(group)
+    for at, part in parts {
+      inside = change.movement(part.items)
+      areas[at].inside += inside.abs()
+      areas[at].rest += (whole - inside).abs()
+    }
   }
 
-  best
+  offers = List.filled_by(parts.size, at => Offer {
+    part: parts[at],
+    worth: min(areas[at].inside, areas[at].rest),
+  })
+
+  offers[find_best(offers) else return nothing]
 }
 
-// `wholes` has each month's contribution from the group that `part` is in.
-fn Evidence.smaller_band(self, part: Group, wholes: [Nanopoints]) -> F64 {
-  var part_area = 0.0, rest_area = 0.0
-  for month, change in @changes {
-    inside = change.contribution(part)
-    part_area += F64(inside.abs())
-    rest_area += F64((wholes[month] - inside).abs())
-  }
-
-  min(part_area, rest_area)
-}
+data Areas { inside: Attopoints = 0, rest: Attopoints = 0 }

@@ -23,7 +23,6 @@ pub fn changes_of(tenths: [List<Int>], first: Str = "2025-01") -> List<Change> {
   List.filled_by(tenths.size, at => Change {
     month: month(first).plus_months(at) else panic("a test has few months"),
     by_item: tenths[at].map(amount => amount * tenth),
-    unrounded: tenths[at].map(amount => F64(amount) / 10.0),
     movements: tenths[at].map(amount => points.from_nanopoints(amount * tenth)),
   })
 }

@@ -9,13 +9,9 @@ import ./basket { Basket, Item }
 import ./points { Attopoints, Nanopoints }
 import ./prices { Prices }
 
-// The twelve months that end in `month`. `unrounded` has the points that `by_item` was made from.
-pub data Change {
-  month: YearMonth,
-  by_item: List<Nanopoints>,
-  unrounded: List<F64>,
-  movements: List<Attopoints>,  // the same contributions, for choosing groups
-}
+// The twelve months that end in `month`. Each item's contribution is kept twice: in `by_item` for
+// printing, and in `movements` for choosing groups.
+pub data Change { month: YearMonth, by_item: List<Nanopoints>, movements: List<Attopoints> }
 
 pub fn Change.headline(self) -> Nanopoints { @by_item.sum() }
 
@@ -42,18 +38,6 @@ pub fn Change.movement(self, items: [Item]) -> Attopoints {
 
 pub spec fn Change.movement_of(self, items: [Item]) -> Int {
   items.sum(item => @movements.get(item) else 0)
-}
-
-// The size of the items' contribution, up or down, to the nearest nanopoint. `contribution` can be
-// a few nanopoints off, by how the other items were rounded.
-pub fn Change.magnitude(self, items: [Item]) -> F64 {
-  claim identical(result, @magnitude_of(items))
-
-  (items.sum(item => @unrounded[item]).abs() * F64(points.one_point)).round()
-}
-
-pub spec fn Change.magnitude_of(self, items: [Item]) -> F64 {
-  (items.sum(item => @unrounded.get(item) else 0.0).abs() * F64(points.one_point)).round()
 }
 
 pub type Problem =
@@ -101,7 +85,7 @@ pub fn twelve_month_change(basket: Basket, prices: Prices, month: YearMonth) -> 
 pub fn Change.of(month: YearMonth, contributions: [F64]) -> Change? {
   by_item = try points.from_floats(contributions)
   movements = contributions.map(value => points.to_attopoints(value))
-  Change { month, by_item, unrounded: contributions, movements }
+  Change { month, by_item, movements }
 }
 
 // A stretch under one year's weights. Its items' parts add up to `growth - 1`.

@@ -1114,3 +1114,17 @@ test "of two items that tie for a color, the first is named, with either kind" w
       == CommandResult { stdout: expected }
   })
 }
+
+test "a tie is still one in a hyperinflation, and a billionth of a point breaks it" with scenarios {
+  (december, named) = each(
+    ("129000000,111000000,1250000000", "Food"),
+    ("135.45,116.55,1250000000", "Food"),
+    ("135.45,116.550000005,1250000000", "Rent"),
+  )
+  goods = "code,path,2024\nfood,Food,237\nrent,Rent,237\nfuel,Fuel,275\ntea,Tea,275"
+  indexes = "month,food,rent,fuel,tea\n2023-12,129,111,125,1\n2024-12,{december},1.02"
+  with_tool(() => {
+    expect read_table(run_with(goods, indexes, "--groups 3").stdout).names
+      == [named, "Fuel", "All other items"]
+  })
+}

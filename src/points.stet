@@ -47,7 +47,23 @@ pub fn from_nanopoints(amount: Nanopoints) -> Attopoints { i128(amount) * one_na
 const noise = one_nanopoint / 20
 
 // The least that counts as equal to `amount`.
-pub fn least_equal(amount: Attopoints) -> Attopoints { amount - noise - amount / 1_000_000_000_000 }
+pub fn least_equal(amount: Attopoints) -> Attopoints {
+  amount - noise - amount.abs() / 1_000_000_000_000
+}
+
+pub fn is_nothing(amount: Attopoints) -> Bool { amount.abs() <= noise }
+
+// Returns the amounts' positions, from the largest to the least, with the earlier first in a tie.
+pub fn ranked(amounts: [Attopoints]) -> List<Int> {
+  var left = List.filled_by(amounts.size, at => at), order = List<Int>()
+  while left.max_by(at => amounts[at]) is some(largest) {
+    least = least_equal(amounts[largest])
+    next = left.find_where(at => amounts[at] >= least) else panic("the largest is left")
+    order.push(left.remove(next))
+  }
+
+  order
+}
 
 // How many decimal places are printed. Three more are kept, so that float noise stays out of sight.
 pub type Decimals = Int where 0 <= it <= 6

@@ -16,3 +16,11 @@ test "printing keeps every digit" (digits: i32, decimals: Decimals) {
   expect text.replace(".", "").to_int() == Int(digits)
   expect (text.cut('.').1?.size else 0) == decimals
 }
+
+test "amounts are ranked from the largest, and only a tiny difference is a tie" {
+  (point, huge) = (to_attopoints(1.0), to_attopoints(-1e6))
+  expect ranked([point, 0, point + one_nanopoint / 10, 2 * point]) == [3, 2, 0, 1]
+  expect ranked([point, 0, point + one_nanopoint / 20, 2 * point]) == [3, 0, 2, 1]
+  expect ranked([huge, huge + 999 * one_nanopoint]) == [0, 1]
+  expect ranked([huge, huge + 1001 * one_nanopoint]) == [1, 0]
+}
