@@ -1128,3 +1128,46 @@ test "a tie is still one in a hyperinflation, and a billionth of a point breaks 
       == [named, "Fuel", "All other items"]
   })
 }
+
+test "the one item that moved is named" with scenarios {
+  goods = "code,path,2024\nrent,Rent,30\nfood,Food,40\nfuel,Fuel,30\n"
+  indexes = "month,rent,food,fuel\n2023-12,100,100,100\n2024-12,109,100,100\n"
+  expected = """
+                             All other
+    Month    Headline  Rent      items
+    2024-12      2.70  2.70       0.00
+
+    All other items: Food; Fuel
+
+    """
+  with_tool(() => {
+    expect run_with(goods, indexes, "") == CommandResult { stdout: expected }
+  })
+}
+
+test "the last place goes to the item that moves most" with scenarios {
+  goods = """
+    code,path,2024
+    bread,Food > Bread,20
+    tea,Food > Tea,10
+    rent,Rent,30
+    fuel,Fuel,30
+    books,Books,10
+    """
+  indexes = """
+    month,bread,tea,rent,fuel,books
+    2023-12,100,100,100,100,100
+    2024-12,105,100,109,100,100
+    """
+  expected = """
+                                   All other
+    Month    Headline  Food  Rent      items
+    2024-12      3.70  1.00  2.70       0.00
+
+    All other items: Fuel; Books
+
+    """
+  with_tool(() => {
+    expect run_with(goods, indexes, "--groups 3") == CommandResult { stdout: expected }
+  })
+}
