@@ -108,6 +108,16 @@ fn Sample.expected(self, wanted: Int) -> List<Group> {
     groups = groups.filter(group => group != best) + @opened(inside) + @opened(rest)
   }
 
+  movers = @items().filter(item => @area([item]) > 0)
+  for item in movers.sorted_by(mover => -@area([mover])) {
+    shared = groups.first_where(group => group.has(item) and not group.all(at => movers.has(at)))
+      else continue
+    if groups.size >= wanted { break }
+
+    (alone, rest) = split(shared, [item])
+    groups = groups.filter(group => group != shared) + [alone, rest]
+  }
+
   groups
 }
 
@@ -183,7 +193,7 @@ test "by whole numbers, no group hides movements of --large, whatever the option
   }
 }
 
-test "by whole numbers, the first branch wins every tie, however the files are written" (
+test "the groups are the whole-number model's, ties and all, however the files are written" (
   sample: Sample,
   writing: Writing,
 ) {

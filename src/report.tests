@@ -101,6 +101,10 @@ fn expect_true_table(goods: [Good], wanted: Int) {
   nodes = nodes_of(goods)
   expect columns.map(column => nodes.find(column.holder) else nodes.size).is_sorted()
   for column in columns {
+    // While a place is free, whatever moves is named.
+    is_still = column.goods.all(good => good.tenths == [0, 0])
+    expect columns.size >= wanted or column.goods.size == 1 or is_still
+
     for node in nodes {
       expect not cancels(node, column.goods)
       expect columns.size >= wanted or not could_be_split_off(node, column.goods)
