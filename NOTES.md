@@ -29,12 +29,13 @@ None.
 - A line break in a cell is an LF or a CR, and is refused even in a row that's otherwise blank. Unicode's other line separators count as spaces.
 - A row with no weight counts among a total's six other rows. A basket with no weights has no total, and if two rows look like one, the first is named.
 - The columns are the same in every month of one run. The groups that the program chooses, an own group's pieces, and the colors of both depend on the months shown.
-- There are fewer groups than were asked for if no group has two parts that ever move.
+- There are fewer groups than were asked for if each item that ever moves is already alone.
+- An item or a part moves if it contributes, whatever its price does. It doesn't if its contributions, without their signs, add up to no more than README.md's tiny difference.
 - Without `--own-groups`, groups are listed, and stacked outward from zero, in the basket's order. "All other items" is last, and gray.
 - When small groups can't all be folded, the thinnest is the one whose largest contribution, up or down, is least, or the earlier in a tie. With no "All other items", the thinnest that fits with another starts it.
 - Beside any other group, folded groups are "All other items", even if they're all in one branch or make up the whole of it.
 - A group that's half a billionth of a point short of `--small`, or less, counts as reaching it. That's on top of README.md's tiny differences.
-- In a tie, what a group has left of a branch takes that branch's place in the basket, even if it's one item from a later row.
+- In a tie, what a group has left of a branch takes that branch's place in the basket, even if it's one item from a later row. But items that are singled out from still ones go by their own rows.
 - Up to 30 groups have colors that can be told apart. Later ones are closer, and without `--own-groups` they repeat after 120.
 - A name that occurs twice in the tree is shown with its whole path.
 - Names are one name if they differ only in the kind or number of spaces between words, in characters that can't be seen, or in how an accent was typed. It's shown as it was first spelled. Capitals and accents count, so "Food" and "food" are two branches.

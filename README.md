@@ -113,6 +113,8 @@ A piece is named by the lowest branch that holds it, as in "Energy > Gas", or "E
 
 **Groups.** All items start in one group, or with `--own-groups` in the file's. If, in any month shown, a branch or an item contributes `--large` (0.3 points by default) or more one way while the rest of its group contributes that much the other way, the group is split. Without that option, while there are then fewer than `--groups`, the branch that splits its group into the two most visible bands gets its own color. What's left of a branch is "Rest of" it, and what's left of the basket is "All other items". Whenever branches tie, for a color or for opening a group, the one that the basket names first wins, and a branch comes before those under it.
 
+If places are left once no group has two parts that move, they go to the items that move in some month shown and share a group with items that never do. Each gets a column to itself, starting with the one whose contributions, without their signs, add up to most. So if only Rent moves, the table has Rent, and "All other items" at 0.00. Items that never move aren't parted from each other for this.
+
 Many small opposite movements don't open a group unless the tree gathers them: a branch has to add them up to a large one, or together they have to offset a large one. So twenty items at +0.2 and twenty at -0.2, all directly under Food, can cancel from view. To see them, lower `--large` or add branches.
 
 **Tiny differences.** In choosing groups, an amount counts as equal to another if it's short by no more than 0.00000000005 points plus a trillionth of the other. In a chain of near ties for a color, twice that can count as none. This allows for floating point, so that exactly `--large` is large whatever the order of the rows, and a tie is a tie whatever the indexes' kind or base, or the weights' scale.

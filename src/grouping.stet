@@ -36,7 +36,7 @@ spec fn shared_items(branch: Branch, group: [Item]) -> [Item] {
 pub spec fn times_in(group: [Item], item: Item) -> Int { group.count(member => member == item) }
 
 // Divides the items into `wanted` groups. There are more if that's needed to show large opposite
-// movements, and fewer if no group has two parts that ever move.
+// movements, and fewer if each item that ever moves is already alone.
 pub fn Evidence.choose_groups(self, items: Group, wanted: Int) -> List<Group> {
   claim every item: Item {
     result.sum(group => times_in(group, item)) == times_in(items, item)
@@ -65,7 +65,29 @@ pub fn Evidence.choose_groups(self, items: Group, wanted: Int) -> List<Group> {
     groups += pieces
   }
 
+  if groups.size >= wanted { return groups }
+
+  for item in @lone_movers(groups) {
+    if groups.size >= wanted { break }
+
+    at = groups.find_where(group => group.has(item)) else panic("every item is in a group")
+    (alone, rest) = @split(groups.remove(at), [item])
+    groups += @open_up(alone) + @open_up(rest)
+  }
+
   groups
+}
+
+// The items that move and share a group with ones that never do, with the most area first.
+fn Evidence.lone_movers(self, groups: [Group]) -> List<Item> {
+  mixed = groups.filter(group => group.any(item => points.is_nothing(@area(item))))
+  items = mixed.flat_map(group => group).sorted()
+  movers = items.filter(item => not points.is_nothing(@area(item)))
+  points.ranked(movers.map(item => @area(item))).map(at => movers[at])
+}
+
+fn Evidence.area(self, item: Item) -> Attopoints {
+  @changes.sum(change => change.movements[item].abs())
 }
 
 // Nobody sees one calm bar where one branch soared and another plunged.

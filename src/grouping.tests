@@ -56,9 +56,16 @@ test "in a tie for a color, the first branch wins, whichever group it's in" {
   expect groups_for([[3, 0, 3, 3, 3, 3]], wanted: 3) == [[0, 1], [2, 3, 4], [5]]
 }
 
-test "what never moves gets no color" {
+test "items that never move aren't parted from each other" {
   expect groups_for([[0, 0, 0, 0, 0, 0]], wanted: 6).size == 1
-  expect groups_for([[4, 0, 0, 0, 0, 3]], wanted: 6).size == 2
+  expect groups_for([[4, 0, 0, 0, 0, 3]], wanted: 6) == [[0], [1], [2, 3, 4], [5]]
+}
+
+test "spare places go by area, whatever the signs, and to the earlier item in a tie" {
+  expect groups_for([[4, 0, 0, 0, 0, 3], [0, 0, 0, 0, 0, -2]], wanted: 3)
+    == [[0, 1], [2, 3, 4], [5]]
+  expect groups_for([[4, 0, 0, 0, 0, 3], [0, 0, 0, 0, 0, -1]], wanted: 3)
+    == [[0], [1], [2, 3, 4, 5]]
 }
 
 type Tenths = Int where -9 <= it <= 9

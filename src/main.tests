@@ -1171,3 +1171,29 @@ test "the last place goes to the item that moves most" with scenarios {
     expect run_with(goods, indexes, "--groups 3") == CommandResult { stdout: expected }
   })
 }
+
+// Tea rises and falls back under weights that keep its spending the same, which leaves float noise.
+test "an item moves if it contributes a billionth of a point, but not by noise" with scenarios {
+  (rent, names) = each(("100", "All items"), ("100.000000001", "Rent All other items"))
+  goods = "code,path,2024,2025\nrent,Rent,97,97\ntea,Tea,3,3.21\nfuel,Fuel,1,1"
+  indexes = """
+    month,rent,tea,fuel
+    2023-12,100,100,100
+    2024-06,100,100,100
+    2024-12,100,107,100
+    2025-06,{rent},100,100
+    """
+  with_tool(() => {
+    expect read_table(run_with(goods, indexes, "--from 2025-06").stdout).names.join(" ") == names
+  })
+}
+
+test "an item that moves alone can be folded, and doesn't split an own group" with scenarios {
+  options = each("--small 3", "--own-groups groups")
+  goods = "code,path,2024\nrent,Rent,30\nfood,Food,40\nfuel,Fuel,30\n"
+  indexes = "month,rent,food,fuel\n2023-12,100,100,100\n2024-12,109,100,100\n"
+  with_tool(() => {
+    write_file("groups", "group,path\nCore,")
+    expect read_table(run_with(goods, indexes, options).stdout).rows[0].figures == ["2.70"]
+  })
+}
