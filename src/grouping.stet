@@ -182,6 +182,8 @@ pub fn Evidence.are_opposed(self, one: Group, other: Group) -> Bool {
 fn Evidence.most_canceled(self, group: Group) -> Group? {
   claim if result is none { @hides_nothing(group) }
 
+  if @allows(group) { return none }
+
   var offers = @parts_of(group).map(part => Offer { part, worth: 0 })
   for change in @changes {
     whole = change.movement(group)
@@ -191,8 +193,6 @@ fn Evidence.most_canceled(self, group: Group) -> Group? {
     }
   }
 
-  limit = least_large(@large)
-  if offers.all(offer => offer.worth < limit) { return none }
   offers[find_best(offers) else panic("one is large")].part.items
 }
 
