@@ -131,16 +131,17 @@ From there, these are proved for every run that finishes, with or without `--sma
 - **Every item** is in exactly one column.
 - **Opposite movements.** In no month shown does a column hold a branch that moves by `--large` or more one way, while the rest of the column, or another branch in it, moves that much the other way. Movements that no branch adds up can still cancel, however many there are. So `--small` can merge a "Rest of" column with one that moves the other way, even if both figures are large.
 - **Names.** A group that the program chooses is named for exactly the items that it holds, or else lists the branches that make it up. A "Rest of" group is inside the branch that it names. That one branch's name can't pass for another's is only tested.
-- **Folding.** `--small` changes no headline. Apart from "All other items", a group that isn't small keeps its name and exactly its items. That the small groups do get folded is only tested, and so is the floating-point sum that says whether a group is small.
+- **Folding.** `--small` changes no headline. Apart from "All other items", a group that isn't small keeps its name and exactly its items. That the small groups do get folded is only tested.
 - **Own groups.** An item goes by the longest path that covers it, among those read from the file. Each group's pieces stand side by side and hold exactly its items. Their rounded figures add up to the figure that the group has when it's whole, whatever `--large` and the other months are. Each column lists the branches that make it up, unless that would only repeat its name.
 - **Bars and line.** The figures that they're drawn from are each group's unrounded contribution, and add up to the unrounded headline. Stacking gives pieces of the right sizes, on the right side of zero, with no overlap and no gap.
 - **Labels.** Each group gets one, from its own name and its last rounded figure, and their heights are a line apart. The headline's label is only tested.
 
 The proofs stop before anything is turned into pixels or text. These are only tested:
-- Reading the files and the options, taking names that look the same for one name, the defaults, and saving the chart whole and never over an input.
+- Reading the files and the options, refusing a total or a line break, taking names that look the same for one name, the defaults, and saving the chart whole and never over an input.
 - The items' contributions. On generated data, their sum is compared with a textbook chain-linked index, and each with what its item added to that index month by month.
 - That the same prices give the same figures, whether their indexes run on or restart. Tests write generated prices and the example's both ways, and compare the whole table and chart.
-- How many groups there are, which branches get the spare colors, that the colors look different, and the groups' order.
+- How many groups there are, which branches get the spare colors, who wins a tie, and that floating point doesn't hide a movement of exactly `--large`. Tests write generated baskets with either kind of index, any bases and any scale of weights, and compare their groups with a model in whole numbers.
+- That the colors look different, and the groups' order.
 - Which small groups are folded, and the place and color of the groups after folding. A test judges generated trees' tables against those without `--small`, and another reads the example's folded chart back.
 - That an own group is opened only if it has to be, that each column has the right name, and the order of a group's pieces. A test works these out again for generated trees and files.
 - Own groups' colors, and that they stay the same from run to run. Generated colors and shades must be over 0.07 apart in Oklab, which doesn't allow for color blindness.

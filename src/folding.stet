@@ -153,6 +153,8 @@ fn is_small(group: [Item], changes: [Change], limit: Nanopoints) -> Bool {
 
 // A contribution reaches the limit if it does so to the nearest nanopoint.
 fn least_reaching(limit: Nanopoints) -> Attopoints {
+  claim result < limit * points.one_nanopoint
+
   points.least_equal(points.from_nanopoints(limit) - points.one_nanopoint / 2)
 }
 

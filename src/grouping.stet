@@ -11,6 +11,8 @@ pub data Evidence { branches: [Branch], changes: [Change], large: Nanopoints } w
 
 // A movement of exactly `large` counts, even if floating point leaves it a little short.
 fn least_large(large: Nanopoints) -> Attopoints {
+  claim if large > 0 { 0 < result < large * points.one_nanopoint }
+
   points.least_equal(points.from_nanopoints(large))
 }
 

@@ -121,6 +121,10 @@ test "an item contributes what it added to the index, month by month" (samples: 
       added = List.filled_by(12, passed => monthly_push(samples, item, at + passed)).sum()
       expected = 100.0 * added / linked_index(samples, at)
       expect (points.to_float(contribution) - expected).abs() < 1.5e-9
+
+      // Groups are chosen by an amount that's within README.md's tiny difference.
+      error = change.movements[item] - points.to_attopoints(expected)
+      expect error.abs() < points.to_attopoints(5e-11 + 1e-12 * expected.abs())
     }
   }
 }
