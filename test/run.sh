@@ -98,6 +98,18 @@ check_sums
 run_own 2000
 [ "$(grep '^2025-12 ' table | wc -w)" -eq 2002 ]
 
+# If only one item in each class moves, each gets a column, and at most one more is left beside it.
+awk -F, '{
+  printf "%s", $1
+  for (at = 2; at <= NF; at++) printf ",%s", NR == 1 || at % 8 == 2 ? $at : 100
+  print ""
+}' prices.csv > still.csv
+mv still.csv prices.csv
+run_within 50 --groups 2000 --large 100 --out chart.svg
+[ "$(grep '^2025-12 ' table | wc -w)" -gt 252 ]
+[ "$(grep '^2025-12 ' table | wc -w)" -le 502 ]
+check_sums
+
 # An input is refused as the output under any other name too.
 ln -s basket.csv symbolic.svg
 ln prices.csv hard.svg
