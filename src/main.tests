@@ -1197,3 +1197,190 @@ test "an item that moves alone can be folded, and doesn't split an own group" wi
     expect read_table(run_with(goods, indexes, options).stdout).rows[0].figures == ["2.70"]
   })
 }
+
+test "items come and go, in a file whose rows and columns are in any order" with scenarios {
+  goods = """
+    code,path,2024,2025
+    bread,Bread,50,40
+    rent,Rent,40,40
+    discs,Discs,10,
+    stream,Streaming,,20
+    """
+  indexes = """
+    month,note,stream,bread,rent,discs
+    2025-01,estimate,10.5,214.2,52.52,
+    2023-12,final,,200,50,80
+    2024-12,final,10,210,52,64
+    2024-01,final,,200,50,80
+    """
+  expected = """
+    Month    Headline  Bread  Rent  Discs  Streaming
+    2024-12      2.10   2.50  1.60  -2.00       0.00
+    2025-01      4.35   3.32  2.01  -2.00       1.02
+
+    """
+  with_tool(() => {
+    expect run_with(goods, indexes, "") == CommandResult { stdout: expected }
+  })
+}
+
+test "a name that occurs twice is shown with its path, in a heading and under the table"
+    with scenarios {
+  goods = """
+    code,path,2024
+    bread,Food > Bread,10
+    snacks,Food > Other,10
+    rent,Home > Rent,30
+    gas,Home > Gas,20
+    repairs,Home > Other,10
+    toys,Toys,20
+    """
+  indexes = """
+    month,bread,snacks,rent,gas,repairs,toys
+    2023-12,100,100,100,100,100,100
+    2024-12,105,120,102,90,105,102.5
+    """
+  expected = """
+                       Food >  Rest of         All other
+    Month    Headline   Other     Home    Gas      items
+    2024-12      2.10    2.00     1.10  -2.00       1.00
+
+    Rest of Home: Rent; Home > Other
+    All other items: Bread; Toys
+
+    """
+  with_tool(() => {
+    expect run_with(goods, indexes, "--groups 4") == CommandResult { stdout: expected }
+  })
+}
+
+test "a name that could mislead is in quotes, in a heading and under the table" with scenarios {
+  goods = """
+    code,path,2024
+    a,All other items,50
+    b,Tea; coffee,20
+    c,Rest of world,20
+    d,Books,10
+    """
+  indexes = """
+    month,a,b,c,d
+    2023-12,100,100,100,100
+    2024-12,104,102,101,101
+    """
+  expected = """
+                       "All other  All other
+    Month    Headline      items"      items
+    2024-12      2.70        2.00       0.70
+
+    All other items: "Tea; coffee"; "Rest of world"; Books
+
+    """
+  with_tool(() => {
+    expect run_with(goods, indexes, "--groups 2") == CommandResult { stdout: expected }
+  })
+}
+
+test "a half goes away from zero, and of three equal falls the first is rounded up" with scenarios {
+  goods = """
+    code,path,2024
+    tea,Tea,1
+    fuel,Fuel,1
+    toys,Toys,1
+    """
+  indexes = """
+    month,tea,fuel,toys
+    2023-12,100,100,100
+    2024-12,99.55,99.55,99.55
+    """
+  expected = """
+    Month    Headline   Tea  Fuel  Toys
+    2024-12      -0.5  -0.1  -0.2  -0.2
+
+    """
+  with_tool(() => {
+    expect run_with(goods, indexes, "--decimals 1") == CommandResult { stdout: expected }
+  })
+}
+
+test "a small group stays out if the catch-all would then hide opposite movements" with scenarios {
+  goods = """
+    code,path,2024
+    rent,Rent,50
+    fuel,Fuel,20
+    fares,Fares,10
+    tea,Tea,10
+    books,Books,10
+    """
+  indexes = """
+    month,rent,fuel,fares,tea,books
+    2023-12,100,100,100,100,100
+    2024-12,104,98,104.5,101,102
+    """
+  expected = """
+                                    All other
+    Month    Headline  Rent   Fuel      items
+    2024-12      2.35  2.00  -0.40       0.75
+
+    All other items: Fares; Tea; Books
+
+    """
+  with_tool(() => {
+    expect run_with(goods, indexes, "--small 0.5") == CommandResult { stdout: expected }
+  })
+}
+
+test "a year that the basket has no column for is refused" with scenarios {
+  goods = """
+    code,path,2024
+    bread,Bread,60
+    rent,Rent,40
+    """
+  indexes = """
+    month,bread,rent
+    2023-12,100,100
+    2024-01,100,100
+    2024-12,105,102
+    2025-01,106,102
+    """
+  with_tool(() => {
+    expect run_with(goods, indexes, "") == refusal("the basket has no weights for 2025")
+  })
+}
+
+test "a branch's own row is refused even if it's spelled with a no-break space" with scenarios {
+  goods = """
+    code,path,2024
+    bread,Fresh food > Bread,30
+    rent,Rent,70
+    food,Fresh\u{a0}food,30
+    """
+  indexes = """
+    month,bread,rent,food
+    2023-12,100,100,100
+    2024-12,105,102,105
+    """
+  with_tool(() => {
+    expect run_with(goods, indexes, "")
+      == refusal(`in the basket, line 4: "Fresh food" is an item, so it can be on only one line`)
+  })
+}
+
+test "an input is left as it was if --out spells its name another way" with scenarios {
+  goods = """
+    code,path,2024
+    bread,Bread,60
+    rent,Rent,40
+    """
+  indexes = """
+    month,bread,rent
+    2023-12,100,100
+    2024-01,100,100
+    2024-12,105,102
+    2025-01,106,102
+    """
+  with_tool(() => {
+    expect run_with(goods, indexes, "--to 2024-12 --out ./prices")
+      == refusal("--out names one of the inputs", exit_code: 2)
+    expect read_file("prices") == indexes
+  })
+}
