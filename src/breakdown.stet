@@ -27,7 +27,7 @@ pub fn Breakdown.last_row(self) -> read Row { @rows[@rows.size - 1] }
 // One month. The printed figures count last digits, so 125 with two decimals is 1.25.
 pub type Row {
   pub readonly month: YearMonth,
-  pub readonly exact: List<Nanopoints>,
+  pub readonly unrounded: List<Nanopoints>,
   pub readonly printed: List<Int>,
   pub readonly printed_headline: Int,
 }
@@ -37,14 +37,21 @@ pub type Row {
 // is never bent to fit the groups, and each group is less than a last digit from its bar.
 spec fn Row.is_true_to(self, change: Change, groups: [Group], step: Int) -> Bool {
   @month == change.month
-    and rounding.is_nearest(@printed_headline, change.by_item.sum(), step)
-    and @exact.sum() == change.by_item.sum()
-    and are_near(@exact, @printed, change, groups, step)
+    and rounding.is_nearest(@printed_headline, change.for_printing.sum(), step)
+    and @unrounded.sum() == change.for_printing.sum()
+    and are_near(@unrounded, @printed, change, groups, step)
 }
 
-spec fn are_near(exact: [Int], printed: [Int], change: Change, groups: [Group], step: Int) -> Bool {
-  exact.size == groups.size and printed.size == groups.size and every at, group in groups {
-    exact[at] == change.exact_contribution(group) and -step < exact[at] - printed[at] * step < step
+spec fn are_near(
+  unrounded: [Int],
+  printed: [Int],
+  change: Change,
+  groups: [Group],
+  step: Int,
+) -> Bool {
+  unrounded.size == groups.size and printed.size == groups.size and every at, group in groups {
+    unrounded[at] == change.spec_for_printing(group)
+      and -step < unrounded[at] - printed[at] * step < step
   }
 }
 
@@ -62,7 +69,7 @@ pub proof fn headlines_agree(
 }
 
 pub fn explain(basket: Basket, changes: [Change], settings: Settings) -> Breakdown {
-  require every change in changes { change.by_item.size == basket.codes.size }
+  require every change in changes { change.for_printing.size == basket.codes.size }
   claim every item in 0..basket.codes.size {
     result.groups.sum(group => times_in(group, item)) == 1
   }
@@ -127,8 +134,8 @@ fn fold_and_name(
   }
 
   claim every change in evidence.changes {
-    result.0.sum(group => change.exact_contribution(group))
-      == groups.sum(group => change.exact_contribution(group))
+    result.0.sum(group => change.spec_for_printing(group))
+      == groups.sum(group => change.spec_for_printing(group))
   }
 
   claim every group in result.0 { evidence.hides_nothing(group) }
@@ -176,7 +183,7 @@ pub fn explain_own(
   settings: Settings,
   own: OwnGroups,
 ) -> Breakdown {
-  require every change in changes { change.by_item.size == basket.codes.size }
+  require every change in changes { change.for_printing.size == basket.codes.size }
   require own.owners.size == basket.codes.size
   claim every item in 0..basket.codes.size {
     result.groups.sum(group => times_in(group, item)) == 1
@@ -253,8 +260,8 @@ fn open_each(basket: Basket, evidence: Evidence, wholes: [Group]) -> List<List<G
   }
 
   claim every change in evidence.changes {
-    result.sum(group => group.sum(piece => change.exact_contribution(piece)))
-      == wholes.sum(group => change.exact_contribution(group))
+    result.sum(group => group.sum(piece => change.spec_for_printing(piece)))
+      == wholes.sum(group => change.spec_for_printing(group))
   }
 
   wholes.map(whole => pieces_of(basket, evidence, whole))
@@ -267,7 +274,7 @@ fn pieces_of(basket: Basket, evidence: Evidence, whole: Group) -> List<Group> {
   }
 
   claim every change in evidence.changes {
-    result.sum(piece => change.exact_contribution(piece)) == change.exact_contribution(whole)
+    result.sum(piece => change.spec_for_printing(piece)) == change.spec_for_printing(whole)
   }
 
   claim every piece in result { evidence.hides_nothing(piece) }
@@ -319,14 +326,14 @@ fn piece_colors(given: [Text?], pieces: [List<Group>]) -> List<Text> {
 
 fn Row.new(change: Change, groups: [Group], step: Nanopoints) -> Row {
   require step > 0
-  proved require groups.sum(group => change.exact_contribution(group)) == change.by_item.sum()
+  proved require groups.sum(group => change.spec_for_printing(group)) == change.for_printing.sum()
   claim result.is_true_to(change, groups, step)
 
-  exact = groups.map(group => change.contribution(group))
+  unrounded = groups.map(group => change.sum_for_printing(group))
   Row {
     month: change.month,
-    exact,
-    printed: rounding.apportion(exact, step, noise(change, step)),
+    unrounded,
+    printed: rounding.apportion(unrounded, step, noise(change, step)),
     printed_headline: rounding.nearest(change.headline(), step),
   }
 }
@@ -336,31 +343,31 @@ fn Row.new(change: Change, groups: [Group], step: Nanopoints) -> Row {
 fn Row.opened(self, change: Change, pieces: [List<Group>], step: Nanopoints) -> Row {
   require step > 0
   proved require @printed.size == pieces.size and every at, figure in @printed {
-    -step < pieces[at].sum(piece => change.exact_contribution(piece)) - figure * step < step
+    -step < pieces[at].sum(piece => change.spec_for_printing(piece)) - figure * step < step
   }
 
   claim result.month == @month and result.printed_headline == @printed_headline
-  claim result.exact.sum()
-    == pieces.sum(group => group.sum(piece => change.exact_contribution(piece)))
-  claim are_near(result.exact, result.printed, change, pieces.flat_map(group => group), step)
+  claim result.unrounded.sum()
+    == pieces.sum(group => group.sum(piece => change.spec_for_printing(piece)))
+  claim are_near(result.unrounded, result.printed, change, pieces.flat_map(group => group), step)
   claim share_out(result.printed, pieces, @printed)
 
-  var exact = List<Nanopoints>(), printed = List<Int>()
+  var unrounded = List<Nanopoints>(), printed = List<Int>()
   for at, figure in @printed {
     invariant printed.sum() == @printed[..at].sum()
-    invariant exact.sum()
-      == pieces[..at].sum(group => group.sum(piece => change.exact_contribution(piece)))
-    invariant are_near(exact, printed, change, pieces[..at].flat_map(group => group), step)
+    invariant unrounded.sum()
+      == pieces[..at].sum(group => group.sum(piece => change.spec_for_printing(piece)))
+    invariant are_near(unrounded, printed, change, pieces[..at].flat_map(group => group), step)
     invariant share_out(printed, pieces[..at], @printed[..at])
 
-    amounts = pieces[at].map(piece => change.contribution(piece))
-    exact += amounts
+    amounts = pieces[at].map(piece => change.sum_for_printing(piece))
+    unrounded += amounts
     printed += rounding.apportion_to(figure, amounts, step, noise(change, step))
   }
 
-  Row { month: @month, exact, printed, printed_headline: @printed_headline }
+  Row { month: @month, unrounded, printed, printed_headline: @printed_headline }
 }
 
 // Each item may be off by a nanopoint, which mustn't decide a tie. With many items and decimals,
 // that would make ties of losses that are far apart, so there's a limit.
-fn noise(change: Change, step: Nanopoints) -> Size { min(change.by_item.size, step / 100) }
+fn noise(change: Change, step: Nanopoints) -> Size { min(change.for_printing.size, step / 100) }

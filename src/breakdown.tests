@@ -9,7 +9,7 @@ fn explained(tenths: List<Int>, groups: Int) -> Breakdown {
 test "groups are in the basket's order, with the catch-all last" {
   breakdown = explained([7, 7, 6, 14, 6], groups: 3)
   expect breakdown.titles.map(title => title.name) == ["Food", "Rent", "All other items"]
-  expect breakdown.rows[0].exact == [13 * tenth, 14 * tenth, 13 * tenth]
+  expect breakdown.rows[0].unrounded == [13 * tenth, 14 * tenth, 13 * tenth]
   expect breakdown.rows[0].printed == [1, 2, 1]
   expect breakdown.rows[0].printed_headline == 4
 }

@@ -111,7 +111,7 @@ fn calendar(plot: Frame, rows: [Row]) -> List<Html> {
 }
 
 fn bars(plot: Frame, breakdown: Breakdown) -> List<Html> {
-  stacks = breakdown.rows.map(row => layout.stack(row.exact))
+  stacks = breakdown.rows.map(row => layout.stack(row.unrounded))
   var bands = List<Html>()
   for group, title in breakdown.titles {
     pieces = List.filled_by(stacks.size, month => bar_piece(plot, month, stacks[month][group]))
@@ -136,7 +136,7 @@ fn bar_piece(plot: Frame, month: Int, span: layout.Span) -> Html {
 
 // A white edge keeps the line clear of the bars behind it.
 fn headline(plot: Frame, rows: [Row]) -> Html {
-  corners = List.filled_by(rows.size, at => (px(plot.x(at)), px(plot.y(rows[at].exact.sum()))))
+  corners = List.filled_by(rows.size, at => (px(plot.x(at)), px(plot.y(rows[at].unrounded.sum()))))
   line = corners.map(((x, y)) => "{x},{y}").join(" ")
   (last_x, last_y) = corners[corners.size - 1]
   """

@@ -241,9 +241,9 @@ test "a flat, tied or hyperinflated chart shows what the table says" {
 
 test "rounding the table moves no bar, nor the line" {
   rounded = read_chart(svg(figures_of(swings(4), decimals: 0)))
-  exact = read_chart(svg(figures_of(swings(4), decimals: 1)))
-  expect rounded.bands() == exact.bands()
-  expect rounded.headline_strokes() == exact.headline_strokes()
+  unrounded = read_chart(svg(figures_of(swings(4), decimals: 1)))
+  expect rounded.bands() == unrounded.bands()
+  expect rounded.headline_strokes() == unrounded.headline_strokes()
 }
 
 test "a crowd of thin bands at the top or the bottom has a legible label for each" {

@@ -102,8 +102,8 @@ pub fn fold(groups: [Group], chosen: Set<Group>) -> (List<Group>, Group) {
   }
 
   claim every change: Change {
-    result.0.sum(group => change.exact_contribution(group)) + change.exact_contribution(result.1)
-      == groups.sum(group => change.exact_contribution(group))
+    result.0.sum(group => change.spec_for_printing(group)) + change.spec_for_printing(result.1)
+      == groups.sum(group => change.spec_for_printing(group))
   } by {
     contributions_add_up(groups, chosen, change)
   }
@@ -120,9 +120,9 @@ proof fn items_add_up(groups: [Group], chosen: Set<Group>, item: Item) {
 }
 
 proof fn contributions_add_up(groups: [Group], chosen: Set<Group>, change: Change) {
-  claim groups.filter(group => not chosen.has(group)).sum(group => change.exact_contribution(group))
-      + change.exact_contribution(items_of(groups, chosen))
-    == groups.sum(group => change.exact_contribution(group))
+  claim groups.filter(group => not chosen.has(group)).sum(group => change.spec_for_printing(group))
+      + change.spec_for_printing(items_of(groups, chosen))
+    == groups.sum(group => change.spec_for_printing(group))
 
   if not groups.is_empty() {
     contributions_add_up(groups[..groups.size - 1], chosen, change)
@@ -140,7 +140,9 @@ pub spec fn items_of(groups: [Group], chosen: Set<Group>) -> [Item] {
 }
 
 pub spec fn stays_under(group: [Item], changes: [Change], limit: Nanopoints) -> Bool {
-  every change in changes { change.movement_of(group).abs() < least_reaching(limit) }
+  every change in changes {
+    change.spec_for_choosing(group).abs() < least_reaching(limit)
+  }
 }
 
 // Whether the group contributes less than `limit`, up or down, in every month.
@@ -148,7 +150,7 @@ fn is_small(group: [Item], changes: [Change], limit: Nanopoints) -> Bool {
   claim result == stays_under(group, changes, limit)
 
   least = least_reaching(limit)
-  changes.all(change => change.movement(group).abs() < least)
+  changes.all(change => change.sum_for_choosing(group).abs() < least)
 }
 
 // A contribution reaches the limit if it does so to the nearest nanopoint.
@@ -160,6 +162,6 @@ fn least_reaching(limit: Nanopoints) -> Attopoints {
 
 fn peak(group: [Item], changes: [Change]) -> Attopoints {
   var most: Attopoints = 0
-  for change in changes { most = max(most, change.movement(group).abs()) }
+  for change in changes { most = max(most, change.sum_for_choosing(group).abs()) }
   most
 }

@@ -16,7 +16,7 @@ fn change_of(thirtieths: [Int]) -> Change {
 
 test "a nanopoint that was lost between a group's rows doesn't make it small" {
   change = change_of([1, 10, 2])
-  expect change.contribution([0, 2]) == tenth - 1
+  expect change.sum_for_printing([0, 2]) == tenth - 1
   expect not is_small([0, 2], [change], tenth)
 }
 

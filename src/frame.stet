@@ -16,7 +16,7 @@ pub data Frame { month_width: F64, left: F64, right: F64, bottom: Int, low: F64,
 pub fn Frame.new(breakdown: Breakdown) -> Frame {
   var low = 0.0, high = 0.0
   for row in breakdown.rows {
-    for span in layout.stack(row.exact) {
+    for span in layout.stack(row.unrounded) {
       low = min(low, points.to_float(span.low))
       high = max(high, points.to_float(span.high))
     }

@@ -26,8 +26,8 @@ pub spec fn Evidence.hides_nothing(self, group: [Item]) -> Bool {
 }
 
 spec fn cancels(change: Change, group: [Item], part: [Item], large: Int) -> Bool {
-  inside = change.movement_of(part)
-  rest = change.movement_of(group) - inside
+  inside = change.spec_for_choosing(part)
+  rest = change.spec_for_choosing(group) - inside
   (inside >= large and rest <= -large) or (inside <= -large and rest >= large)
 }
 
@@ -45,7 +45,7 @@ pub fn Evidence.choose_groups(self, items: Group, wanted: Int) -> List<Group> {
   }
 
   claim every change in @changes {
-    result.sum(group => change.exact_contribution(group)) == change.exact_contribution(items)
+    result.sum(group => change.spec_for_printing(group)) == change.spec_for_printing(items)
   }
 
   claim every group in result { @hides_nothing(group) }
@@ -89,7 +89,7 @@ fn Evidence.lone_movers(self, groups: [Group]) -> List<Item> {
 }
 
 fn Evidence.area(self, item: Item) -> Attopoints {
-  @changes.sum(change => change.movements[item].abs())
+  @changes.sum(change => change.for_choosing[item].abs())
 }
 
 // Nobody sees one calm bar where one branch soared and another plunged.
@@ -102,8 +102,8 @@ pub proof fn opposites_are_apart(
 ) {
   require evidence.hides_nothing(group) and evidence.changes.has(change)
   require evidence.branches.has(up) and evidence.branches.has(down)
-  claim change.movement_of(shared_items(up, group)) < evidence.large * points.one_nanopoint
-    or change.movement_of(shared_items(down, group)) > -evidence.large * points.one_nanopoint
+  claim change.spec_for_choosing(shared_items(up, group)) < evidence.large * points.one_nanopoint
+    or change.spec_for_choosing(shared_items(down, group)) > -evidence.large * points.one_nanopoint
 }
 
 // Splits a group until none of its pieces hides large opposite movements.
@@ -113,7 +113,7 @@ pub fn Evidence.open_up(self, group: Group) -> List<Group> {
   }
 
   claim every change in @changes {
-    result.sum(piece => change.exact_contribution(piece)) == change.exact_contribution(group)
+    result.sum(piece => change.spec_for_printing(piece)) == change.spec_for_printing(group)
   }
 
   claim every piece in result { @hides_nothing(piece) }
@@ -129,8 +129,8 @@ fn Evidence.split(self, group: Group, part: Group) -> (Group, Group) {
   }
 
   claim every change in @changes {
-    change.exact_contribution(result.0) + change.exact_contribution(result.1)
-      == change.exact_contribution(group)
+    change.spec_for_printing(result.0) + change.spec_for_printing(result.1)
+      == change.spec_for_printing(group)
   }
 
   leaving = Set.of(part)
@@ -168,16 +168,18 @@ pub fn Evidence.allows(self, group: Group) -> Bool {
   (parts, limit) = (@parts_of(group), least_large(@large))
   @changes.all(change => {
     // A part that's this far beyond both zero and the whole is offset by the rest.
-    whole = change.movement(group)
+    whole = change.sum_for_choosing(group)
     (low, high) = (min(whole, 0) - limit, max(whole, 0) + limit)
-    parts.all(part => low < change.movement(part.items) < high)
+    parts.all(part => low < change.sum_for_choosing(part.items) < high)
   })
 }
 
 // Whether, in some month, one group moves far one way and the other far the other way.
 pub fn Evidence.are_opposed(self, one: Group, other: Group) -> Bool {
   limit = least_large(@large)
-  @changes.any(change => canceled(change.movement(one), change.movement(other)) >= limit)
+  @changes.any(
+    change => canceled(change.sum_for_choosing(one), change.sum_for_choosing(other)) >= limit
+  )
 }
 
 // Returns the part that cancels most against the rest of the group, if that amount is large.
@@ -188,9 +190,9 @@ fn Evidence.most_canceled(self, group: Group) -> Group? {
 
   var offers = @parts_of(group).map(part => Offer { part, worth: 0 })
   for change in @changes {
-    whole = change.movement(group)
+    whole = change.sum_for_choosing(group)
     for edit offer in offers {
-      inside = change.movement(offer.part.items)
+      inside = change.sum_for_choosing(offer.part.items)
       offer.worth = max(offer.worth, canceled(inside, whole - inside))
     }
   }
@@ -225,9 +227,9 @@ fn Evidence.best_offer(self, group: Group) -> Offer {
   parts = @parts_of(group)
   var areas = List.filled(parts.size, Areas {})  // by part
   for change in @changes {
-    whole = change.movement(group)
+    whole = change.sum_for_choosing(group)
     for at, part in parts {
-      inside = change.movement(part.items)
+      inside = change.sum_for_choosing(part.items)
       areas[at].inside += inside.abs()
       areas[at].rest += (whole - inside).abs()
     }

@@ -22,8 +22,8 @@ pub fn basket_of(paths: [Text]) -> Basket {
 pub fn changes_of(tenths: [List<Int>], first: Str = "2025-01") -> List<Change> {
   List.filled_by(tenths.size, at => Change {
     month: month(first).plus_months(at) else panic("a test has few months"),
-    by_item: tenths[at].map(amount => amount * tenth),
-    movements: tenths[at].map(amount => points.from_nanopoints(amount * tenth)),
+    for_printing: tenths[at].map(amount => amount * tenth),
+    for_choosing: tenths[at].map(amount => points.from_nanopoints(amount * tenth)),
   })
 }
 

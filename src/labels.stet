@@ -40,7 +40,7 @@ pub fn Labels.new(plot: Frame, breakdown: Breakdown) -> Labels {
 
 // The labels are in the order of their pieces, from top to bottom, so that no two leaders cross.
 fn place(plot: Frame, breakdown: Breakdown) -> List<Label> {
-  claim result.size == breakdown.last_row().exact.size
+  claim result.size == breakdown.last_row().unrounded.size
   claim every group in 0..result.size {
     any label in result { label.is_for(breakdown, group) }
   }
@@ -48,7 +48,7 @@ fn place(plot: Frame, breakdown: Breakdown) -> List<Label> {
   claim every at in 1..result.size { result[at - 1].y + label_gap <= result[at].y }
 
   row = breakdown.last_row()
-  targets = layout.stack(row.exact).map(span => (plot.y(span.low) + plot.y(span.high)) / 2.0)
+  targets = layout.stack(row.unrounded).map(span => (plot.y(span.low) + plot.y(span.high)) / 2.0)
   order = List.filled_by(targets.size, group => group).sorted_by(group => targets[group])
   wanted = order.map(group => targets[group].round().to_int() else panic("a bar is on the page"))
   heights = layout.spread(wanted, label_gap, top, plot.bottom - label_gap)

@@ -9,35 +9,35 @@ import ./basket { Basket, Item }
 import ./points { Attopoints, Nanopoints }
 import ./prices { Prices }
 
-// The twelve months that end in `month`. Each item's contribution is kept twice: in `by_item` for
-// printing, and in `movements` for choosing groups.
-pub data Change { month: YearMonth, by_item: List<Nanopoints>, movements: List<Attopoints> }
+// The twelve months that end in `month`. Both lists have each item's contribution, and the top of
+// points.stet says why there are two. Code reads a list through its `sum_` function, and claims
+// through its `spec_` function.
+pub data Change { month: YearMonth, for_printing: List<Nanopoints>, for_choosing: List<Attopoints> }
 
-pub fn Change.headline(self) -> Nanopoints { @by_item.sum() }
+pub fn Change.headline(self) -> Nanopoints { @for_printing.sum() }
 
-pub fn Change.contribution(self, items: [Item]) -> Nanopoints {
-  claim result == @exact_contribution(items)
+pub fn Change.sum_for_printing(self, items: [Item]) -> Nanopoints {
+  claim result == @spec_for_printing(items)
 
   var total = 0
-  for item in items { total += @by_item[item] }
+  for item in items { total += @for_printing[item] }
   total
 }
 
-pub spec fn Change.exact_contribution(self, items: [Item]) -> Int {
-  items.sum(item => @by_item.get(item) else 0)
+pub spec fn Change.spec_for_printing(self, items: [Item]) -> Int {
+  items.sum(item => @for_printing.get(item) else 0)
 }
 
-// The items' contribution, untouched by how the other items were rounded.
-pub fn Change.movement(self, items: [Item]) -> Attopoints {
-  claim result == @movement_of(items)
+pub fn Change.sum_for_choosing(self, items: [Item]) -> Attopoints {
+  claim result == @spec_for_choosing(items)
 
   var total: Attopoints = 0
-  for item in items { total += @movements[item] }
+  for item in items { total += @for_choosing[item] }
   total
 }
 
-pub spec fn Change.movement_of(self, items: [Item]) -> Int {
-  items.sum(item => @movements.get(item) else 0)
+pub spec fn Change.spec_for_choosing(self, items: [Item]) -> Int {
+  items.sum(item => @for_choosing.get(item) else 0)
 }
 
 pub type Problem =
@@ -83,9 +83,9 @@ pub fn twelve_month_change(basket: Basket, prices: Prices, month: YearMonth) -> 
 
 // Takes each item's contribution in points. Returns none if they're too large to hold.
 pub fn Change.of(month: YearMonth, contributions: [F64]) -> Change? {
-  by_item = try points.from_floats(contributions)
-  movements = contributions.map(value => points.to_attopoints(value))
-  Change { month, by_item, movements }
+  for_printing = try points.from_floats(contributions)
+  for_choosing = contributions.map(value => points.to_attopoints(value))
+  Change { month, for_printing, for_choosing }
 }
 
 // A stretch under one year's weights. Its items' parts add up to `growth - 1`.

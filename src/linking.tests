@@ -12,24 +12,24 @@ const two_items = "code,path,2024,2025\na,A,50,25\nb,B,50,75"
 test "a change of weights, worked by hand" {
   indexes = "month,a,b\n2023-12,100,100\n2024-06,100,100\n2024-12,120,100\n2025-06,132,80"
   change = change_of(two_items, indexes, "2025-06")
-  expect change.by_item == [12_750_000_000, -16_500_000_000]
+  expect change.for_printing == [12_750_000_000, -16_500_000_000]
   expect change.headline() == -3_750_000_000
 }
 
 test "new weights alone move nothing" {
   indexes = "month,a,b\n2023-12,100,100\n2024-06,170,30\n2024-12,170,30\n2025-06,170,30"
-  expect change_of(two_items, indexes, "2025-06").by_item == [0, 0]
+  expect change_of(two_items, indexes, "2025-06").for_printing == [0, 0]
 }
 
 test "a December needs only its own year's weights" {
   change = change_of(two_items, "month,a,b\n2023-12,100,50\n2024-12,104,49", "2024-12")
-  expect change.by_item == [2_000_000_000, -1_000_000_000]
+  expect change.for_printing == [2_000_000_000, -1_000_000_000]
 }
 
 test "an item needs prices only while it's in the basket" {
   swapped = "code,path,2024,2025\ndvd,DVDs,1,\nstream,Streaming,,1"
   indexes = "month,dvd,stream\n2023-12,100,\n2024-06,100,\n2024-12,50,100\n2025-06,,110"
-  expect change_of(swapped, indexes, "2025-06").by_item == [-50_000_000_000, 5_000_000_000]
+  expect change_of(swapped, indexes, "2025-06").for_printing == [-50_000_000_000, 5_000_000_000]
 }
 
 test "missing data is named, and never filled in" {
@@ -117,13 +117,13 @@ fn monthly_push(samples: [Sample], item: Int, at: Int) -> F64 {
 // A contribution is the difference of two totals that are each rounded to a billionth.
 test "an item contributes what it added to the index, month by month" (samples: [Sample; 3]) {
   for at, change in changes_from(samples) {
-    for item, contribution in change.by_item {
+    for item, contribution in change.for_printing {
       added = List.filled_by(12, passed => monthly_push(samples, item, at + passed)).sum()
       expected = 100.0 * added / linked_index(samples, at)
       expect (points.to_float(contribution) - expected).abs() < 1.5e-9
 
       // Groups are chosen by an amount that's within README.md's tiny difference.
-      error = change.movements[item] - points.to_attopoints(expected)
+      error = change.for_choosing[item] - points.to_attopoints(expected)
       expect error.abs() < points.to_attopoints(5e-11 + 1e-12 * expected.abs())
     }
   }
@@ -133,7 +133,7 @@ test "no weights can blame an item whose price stands still" (samples: [Sample; 
   item = Int(choice) % 3
   var still = samples
   still[item].indexes = [samples[item].indexes[0]; 37]
-  expect changes_from(still).all(change => change.by_item[item] == 0)
+  expect changes_from(still).all(change => change.for_printing[item] == 0)
 }
 
 test "no weights can move the headline if all prices move alike" (samples: [Sample; 3]) {

@@ -28,8 +28,8 @@ pub fn OwnGroups.members(self) -> List<Group> {
 
   claim every item in 0..@owners.size { result.sum(group => times_in(group, item)) == 1 }
   claim every change: Change {
-    if change.by_item.size == @owners.size {
-      result.sum(group => change.exact_contribution(group)) == change.by_item.sum()
+    if change.for_printing.size == @owners.size {
+      result.sum(group => change.spec_for_printing(group)) == change.for_printing.sum()
     }
   }
 
@@ -46,8 +46,8 @@ pub fn OwnGroups.members(self) -> List<Group> {
     }
 
     invariant every change: Change {
-      if change.by_item.size == @owners.size {
-        groups.sum(group => change.exact_contribution(group)) == change.by_item[..next].sum()
+      if change.for_printing.size == @owners.size {
+        groups.sum(group => change.spec_for_printing(group)) == change.for_printing[..next].sum()
       }
     }
 

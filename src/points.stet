@@ -1,4 +1,11 @@
 // Percentage points as whole numbers, whose sums are exact however they're grouped.
+//
+// An item's contribution is worked out in floating point, and then kept in two forms:
+// - For printing, in nanopoints. These add up to the month's total without drifting, since each
+//   item takes up the rounding of the rows before it. So an item can be a nanopoint off, depending
+//   on the order of the rows.
+// - For choosing groups, in attopoints. Here a nanopoint could settle a tie or miss a limit, so
+//   these are finer, and depend on the item alone. They're never printed.
 
 // Billionths of a percentage point.
 pub type Nanopoints = Int
@@ -26,8 +33,7 @@ pub fn from_floats(points: [F64]) -> List<Nanopoints>? {
 
 pub fn to_float(amount: Nanopoints) -> F64 { F64(amount) / F64(one_point) }
 
-// Billionths of a nanopoint. An item's nanopoints take up the rounding of the rows before it, which
-// suits printing. Groups are chosen by these, which depend on the item alone.
+// Billionths of a nanopoint.
 pub type Attopoints = i128
 
 pub const one_nanopoint = 1_000_000_000
