@@ -330,10 +330,11 @@ fn Row.new(change: Change, groups: [Group], step: Nanopoints) -> Row {
   claim result.is_true_to(change, groups, step)
 
   unrounded = groups.map(group => change.sum_for_printing(group))
+  margin = points.rounding_margin(change.for_printing.size, step)
   Row {
     month: change.month,
     unrounded,
-    printed: rounding.apportion(unrounded, step, noise(change, step)),
+    printed: rounding.apportion(unrounded, step, margin),
     printed_headline: rounding.nearest(change.headline(), step),
   }
 }
@@ -352,6 +353,7 @@ fn Row.opened(self, change: Change, pieces: [List<Group>], step: Nanopoints) -> 
   claim are_near(result.unrounded, result.printed, change, pieces.flat_map(group => group), step)
   claim share_out(result.printed, pieces, @printed)
 
+  margin = points.rounding_margin(change.for_printing.size, step)
   var unrounded = List<Nanopoints>(), printed = List<Int>()
   for at, figure in @printed {
     invariant printed.sum() == @printed[..at].sum()
@@ -362,12 +364,8 @@ fn Row.opened(self, change: Change, pieces: [List<Group>], step: Nanopoints) -> 
 
     amounts = pieces[at].map(piece => change.sum_for_printing(piece))
     unrounded += amounts
-    printed += rounding.apportion_to(figure, amounts, step, noise(change, step))
+    printed += rounding.apportion_to(figure, amounts, step, margin)
   }
 
   Row { month: @month, unrounded, printed, printed_headline: @printed_headline }
 }
-
-// Each item may be off by a nanopoint, which mustn't decide a tie. With many items and decimals,
-// that would make ties of losses that are far apart, so there's a limit.
-fn noise(change: Change, step: Nanopoints) -> Size { min(change.for_printing.size, step / 100) }

@@ -141,7 +141,7 @@ pub spec fn items_of(groups: [Group], chosen: Set<Group>) -> [Item] {
 
 pub spec fn stays_under(group: [Item], changes: [Change], limit: Nanopoints) -> Bool {
   every change in changes {
-    change.spec_for_choosing(group).abs() < least_reaching(limit)
+    change.spec_for_choosing(group).abs() < points.least_not_small(limit)
   }
 }
 
@@ -149,15 +149,8 @@ pub spec fn stays_under(group: [Item], changes: [Change], limit: Nanopoints) -> 
 fn is_small(group: [Item], changes: [Change], limit: Nanopoints) -> Bool {
   claim result == stays_under(group, changes, limit)
 
-  least = least_reaching(limit)
+  least = points.least_not_small(limit)
   changes.all(change => change.sum_for_choosing(group).abs() < least)
-}
-
-// A contribution reaches the limit if it does so to the nearest nanopoint.
-fn least_reaching(limit: Nanopoints) -> Attopoints {
-  claim result < limit * points.one_nanopoint
-
-  points.least_equal(points.from_nanopoints(limit) - points.one_nanopoint / 2)
 }
 
 fn peak(group: [Item], changes: [Change]) -> Attopoints {

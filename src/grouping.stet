@@ -9,18 +9,11 @@ pub type Group = List<Item>
 // What the choice is based on. A movement is large if it's at least `large`, up or down.
 pub data Evidence { branches: [Branch], changes: [Change], large: Nanopoints } where large > 0
 
-// A movement of exactly `large` counts, even if floating point leaves it a little short.
-fn least_large(large: Nanopoints) -> Attopoints {
-  claim if large > 0 { 0 < result < large * points.one_nanopoint }
-
-  points.least_equal(points.from_nanopoints(large))
-}
-
 // In no month does a branch move far one way while the rest of its group moves far the other way.
 pub spec fn Evidence.hides_nothing(self, group: [Item]) -> Bool {
   every branch in @branches {
     every change in @changes {
-      not cancels(change, group, shared_items(branch, group), least_large(@large))
+      not cancels(change, group, shared_items(branch, group), points.least_large(@large))
     }
   }
 }
@@ -165,7 +158,7 @@ fn Evidence.parts_of(self, group: Group) -> List<Part> {
 pub fn Evidence.allows(self, group: Group) -> Bool {
   claim result == @hides_nothing(group)
 
-  (parts, limit) = (@parts_of(group), least_large(@large))
+  (parts, limit) = (@parts_of(group), points.least_large(@large))
   @changes.all(change => {
     // A part that's this far beyond both zero and the whole is offset by the rest.
     whole = change.sum_for_choosing(group)
@@ -176,7 +169,7 @@ pub fn Evidence.allows(self, group: Group) -> Bool {
 
 // Whether, in some month, one group moves far one way and the other far the other way.
 pub fn Evidence.are_opposed(self, one: Group, other: Group) -> Bool {
-  limit = least_large(@large)
+  limit = points.least_large(@large)
   @changes.any(
     change => canceled(change.sum_for_choosing(one), change.sum_for_choosing(other)) >= limit
   )

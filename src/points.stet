@@ -6,6 +6,16 @@
 //   on the order of the rows.
 // - For choosing groups, in attopoints. Here a nanopoint could settle a tie or miss a limit, so
 //   these are finer, and depend on the item alone. They're never printed.
+//
+// Neither form is free of error, so contributions are compared with these allowances:
+// - `float_error` is for choosing. Amounts that should be equal come out of floating point a little
+//   apart, so `least_equal` and `is_nothing` overlook that much.
+// - `least_large` is --large, less that error alone.
+// - `least_not_small` is --small, less that error and half a nanopoint. Smallness is judged to the
+//   nearest nanopoint, as finely as --small can be given, and --large has no such rounding. The
+//   arithmetic doesn't need them to differ, but making them alike would change some tables.
+// - `rounding_margin` is for printing. It keeps the nanopoints that items are off by from deciding
+//   which figure is rounded up.
 
 // Billionths of a percentage point.
 pub type Nanopoints = Int
@@ -48,16 +58,33 @@ pub fn to_attopoints(value: F64) -> Attopoints {
 
 pub fn from_nanopoints(amount: Nanopoints) -> Attopoints { i128(amount) * one_nanopoint }
 
-// Amounts that should be equal can come out of floating point a little apart, though by far less
-// than this plus a trillionth of their size.
-const noise = one_nanopoint / 20
+// Floating point is off by far less than this plus a trillionth of the amount.
+const float_error = one_nanopoint / 20
 
 // The least that counts as equal to `amount`.
 pub fn least_equal(amount: Attopoints) -> Attopoints {
-  amount - noise - amount.abs() / 1_000_000_000_000
+  amount - float_error - amount.abs() / 1_000_000_000_000
 }
 
-pub fn is_nothing(amount: Attopoints) -> Bool { amount.abs() <= noise }
+pub fn is_nothing(amount: Attopoints) -> Bool { amount.abs() <= float_error }
+
+// The least movement that counts as large. Exactly `large` does, even if it comes out a bit short.
+pub fn least_large(large: Nanopoints) -> Attopoints {
+  claim if large > 0 { 0 < result < large * one_nanopoint }
+
+  least_equal(from_nanopoints(large))
+}
+
+// The least contribution that keeps a group from being small.
+pub fn least_not_small(small: Nanopoints) -> Attopoints {
+  claim result < small * one_nanopoint
+
+  least_equal(from_nanopoints(small) - one_nanopoint / 2)
+}
+
+// Figures tie for being rounded up if their losses are this close: a nanopoint for each item. With
+// many items and decimals, that would make ties of losses that are far apart, so there's a limit.
+pub fn rounding_margin(item_count: Size, step: Nanopoints) -> Size { min(item_count, step / 100) }
 
 // Returns the amounts' positions, from the largest to the least, with the earlier first in a tie.
 pub fn ranked(amounts: [Attopoints]) -> List<Int> {

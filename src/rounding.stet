@@ -17,20 +17,20 @@ pub spec fn is_nearest(steps: Int, amount: Int, step: Int) -> Bool {
 }
 
 // Returns each part in whole steps, so that they add up to their own total, rounded.
-pub fn apportion(parts: [Int], step: Int, noise: Size = 0) -> List<Int> {
+pub fn apportion(parts: [Int], step: Int, margin: Size = 0) -> List<Int> {
   require step > 0
   claim is_nearest(result.sum(), parts.sum(), step)
   claim result.sum() == nearest(parts.sum(), step)
   claim result.size == parts.size
   claim every at in 0..parts.size { -step < parts[at] - result[at] * step < step }
 
-  apportion_to(nearest(parts.sum(), step), parts, step, noise)
+  apportion_to(nearest(parts.sum(), step), parts, step, margin)
 }
 
 // Returns each part in whole steps, by the largest remainder method: all are rounded down, and then
 // those that lost most are rounded up until `total` is met. In a tie, the earlier one goes up.
-// Losses tie if they differ by no more than `noise`.
-pub fn apportion_to(total: Int, parts: [Int], step: Int, noise: Size = 0) -> List<Int> {
+// Losses tie if they differ by no more than `margin`.
+pub fn apportion_to(total: Int, parts: [Int], step: Int, margin: Size = 0) -> List<Int> {
   require step > 0
   proved require -step < parts.sum() - total * step < step
   claim result.sum() == total
@@ -51,7 +51,7 @@ pub fn apportion_to(total: Int, parts: [Int], step: Int, noise: Size = 0) -> Lis
       remainders[at] == parts[at] - steps[at] * step and -step < remainders[at] < step
     }
 
-    next = first_in_line(remainders, noise)
+    next = first_in_line(remainders, margin)
     steps[next] += 1
     remainders[next] -= step
   }
@@ -60,18 +60,18 @@ pub fn apportion_to(total: Int, parts: [Int], step: Int, noise: Size = 0) -> Lis
 }
 
 // Returns the first of those that tie for the largest loss.
-fn first_in_line(losses: [Int], noise: Size) -> Int {
+fn first_in_line(losses: [Int], margin: Size) -> Int {
   require losses.sum() > 0
   claim 0 <= result < losses.size and losses[result] > 0
-  claim every loss in losses { loss - noise <= losses[result] }
+  claim every loss in losses { loss - margin <= losses[result] }
 
   most = losses.max() else panic("something was lost")
-  losses.find_where(loss => loss > 0 and loss >= most - noise) else panic("something was lost")
+  losses.find_where(loss => loss > 0 and loss >= most - margin) else panic("something was lost")
 }
 
 // Rounding never shows a rise as a fall or a fall as a rise, and never blames what didn't move.
-pub proof fn signs_are_kept(parts: [Int], step: Int, noise: Size, at: Int) {
+pub proof fn signs_are_kept(parts: [Int], step: Int, margin: Size, at: Int) {
   require step > 0 and 0 <= at < parts.size
-  claim if parts[at] >= 0 { apportion(parts, step, noise)[at] >= 0 }
-  claim if parts[at] <= 0 { apportion(parts, step, noise)[at] <= 0 }
+  claim if parts[at] >= 0 { apportion(parts, step, margin)[at] >= 0 }
+  claim if parts[at] <= 0 { apportion(parts, step, margin)[at] <= 0 }
 }

@@ -21,10 +21,10 @@ test "each part is its own nearest whenever those add up" (small: List<i8>) {
   if alone.sum() == nearest(parts.sum(), 7) { expect apportion(parts, 7) == alone }
 }
 
-test "losses tie if they're within the noise, but noise never blames what didn't move" {
-  expect apportion([33, 34, 33], 100, noise: 1) == [1, 0, 0]
-  expect apportion([32, 34, 34], 100, noise: 1) == [0, 1, 0]
-  expect apportion([0, 5, 5], 10, noise: 9) == [0, 1, 0]
+test "losses tie if they're within the margin, which never blames what didn't move" {
+  expect apportion([33, 34, 33], 100, margin: 1) == [1, 0, 0]
+  expect apportion([32, 34, 34], 100, margin: 1) == [0, 1, 0]
+  expect apportion([0, 5, 5], 10, margin: 9) == [0, 1, 0]
 }
 
 test "parts can meet a total that was rounded the far way" {
