@@ -1,12 +1,13 @@
 // Draws the breakdown as an SVG file.
 import markup
 import time { YearMonth }
-import ./breakdown { Breakdown, Row }
+import ./breakdown { Breakdown }
 import ./frame { Frame, px, top }
 import ./labels { Labels }
 import ./layout
 import ./palette { ink, soft_ink }
 import ./points
+import ./row { Row }
 
 // This leaves room for the heading when there are only a few bars.
 const min_width = 720.0
