@@ -9,8 +9,7 @@ import ./palette
 import ./points { Decimals, Nanopoints }
 import ./row { Row, share_out }
 
-pub data Settings { groups: Int, large: Nanopoints, decimals: Decimals, small: Nanopoints? = none }
-  where large > 0
+pub data Settings { groups: Int, decimals: Decimals, small: Nanopoints? = none }
 
 // `titles`, `colors` and the lists in each row, are in the order of `groups`.
 pub data Breakdown {
@@ -23,52 +22,48 @@ pub data Breakdown {
 
 pub fn Breakdown.last_row(self) -> read Row { @rows[@rows.size - 1] }
 
-pub fn explain(basket: Basket, changes: [Change], settings: Settings) -> Breakdown {
-  require every change in changes { change.for_printing.size == basket.codes.size }
-  claim every item in 0..basket.codes.size {
+pub fn explain(evidence: Evidence, settings: Settings) -> Breakdown {
+  require every change in evidence.changes {
+    change.for_printing.size == evidence.basket.codes.size
+  }
+
+  claim every item in 0..evidence.basket.codes.size {
     result.groups.sum(group => times_in(group, item)) == 1
   }
 
-  claim every group in result.groups {
-    Evidence { branches: basket.branches, changes, large: settings.large }.hides_nothing(group)
-  }
-
+  claim every group in result.groups { evidence.hides_nothing(group) }
   claim result.titles.size == result.groups.size
-  claim every at, title in result.titles { title.describes(basket, result.groups[at]) }
+  claim every at, title in result.titles { title.describes(evidence.basket, result.groups[at]) }
 
-  claim result.decimals == settings.decimals and result.rows.size == changes.size
+  claim result.decimals == settings.decimals and result.rows.size == evidence.changes.size
   claim every at, row in result.rows {
-    row.is_true_to(changes[at], result.groups, points.last_digit(settings.decimals))
+    row.is_true_to(evidence.changes[at], result.groups, points.last_digit(settings.decimals))
   }
 
   // Only the catch-all and small groups can lose their titles or their items.
-  claim every group in usual_groups(
-    basket,
-    Evidence { branches: basket.branches, changes, large: settings.large },
-    settings.groups,
-  ) {
-    naming.title(basket, group).is_catch_all
-      or (settings.small is some(limit) and folding.stays_under(group, changes, limit))
+  claim every group in usual_groups(evidence, settings.groups) {
+    naming.title(evidence.basket, group).is_catch_all
+      or (settings.small is some(limit) and folding.stays_under(group, evidence.changes, limit))
       or any at, shown in result.groups {
-        shown == group and result.titles[at] == naming.title(basket, group)
+        shown == group and result.titles[at] == naming.title(evidence.basket, group)
       }
   }
 
-  evidence = Evidence { branches: basket.branches, changes, large: settings.large }
-  usual = usual_groups(basket, evidence, settings.groups)
-  (groups, titles) = fold_and_name(basket, evidence, usual, settings.small)
+  usual = usual_groups(evidence, settings.groups)
+  (groups, titles) = fold_and_name(evidence, usual, settings.small)
   step = points.last_digit(settings.decimals)
   Breakdown {
     groups,
     titles,
     colors: List.filled_by(titles.size, at => palette.color(titles[at], at)),
-    rows: changes.map(change => Row.new(change, groups, step)),
+    rows: evidence.changes.map(change => Row.new(change, groups, step)),
     decimals: settings.decimals,
   }
 }
 
 // The groups before any are folded.
-fn usual_groups(basket: Basket, evidence: Evidence, wanted: Int) -> List<Group> {
+fn usual_groups(evidence: Evidence, wanted: Int) -> List<Group> {
+  basket = evidence.basket
   items = List.filled_by(basket.codes.size, item => item)
   var groups = evidence.choose_groups(items, wanted)
 
@@ -78,7 +73,6 @@ fn usual_groups(basket: Basket, evidence: Evidence, wanted: Int) -> List<Group> 
 }
 
 fn fold_and_name(
-  basket: Basket,
   evidence: Evidence,
   groups: List<Group>,
   small: Nanopoints?,
@@ -95,15 +89,16 @@ fn fold_and_name(
 
   claim every group in result.0 { evidence.hides_nothing(group) }
   claim result.1.size == result.0.size
-  claim every at, title in result.1 { title.describes(basket, result.0[at]) }
+  claim every at, title in result.1 { title.describes(evidence.basket, result.0[at]) }
   claim every group in groups {
-    naming.title(basket, group).is_catch_all
+    naming.title(evidence.basket, group).is_catch_all
       or (small is some(limit) and folding.stays_under(group, evidence.changes, limit))
       or any at, shown in result.0 {
-        shown == group and result.1[at] == naming.title(basket, group)
+        shown == group and result.1[at] == naming.title(evidence.basket, group)
       }
   }
 
+  basket = evidence.basket
   limit = small else return (groups, titles_of(basket, groups))
   catch_all = groups.last_where(group => naming.title(basket, group).is_catch_all)
   chosen = folding.choose(evidence, groups, catch_all, limit)
@@ -130,33 +125,27 @@ fn titles_of(basket: Basket, groups: [Group]) -> List<Title> {
   groups.map(group => naming.title(basket, group))
 }
 
-// Shows a team's own groups, so `settings.groups` and `settings.small` have no say. In the result,
-// each piece of an opened group is a group.
-pub fn explain_own(
-  basket: Basket,
-  changes: [Change],
-  settings: Settings,
-  own: OwnGroups,
-) -> Breakdown {
-  require every change in changes { change.for_printing.size == basket.codes.size }
-  require own.owners.size == basket.codes.size
-  claim every item in 0..basket.codes.size {
+// Shows a team's own groups. In the result, each piece of an opened group is a group.
+pub fn explain_own(evidence: Evidence, own: OwnGroups, decimals: Decimals) -> Breakdown {
+  require every change in evidence.changes {
+    change.for_printing.size == evidence.basket.codes.size
+  }
+
+  require own.owners.size == evidence.basket.codes.size
+  claim every item in 0..evidence.basket.codes.size {
     result.groups.sum(group => times_in(group, item)) == 1
   }
 
-  claim every group in result.groups {
-    Evidence { branches: basket.branches, changes, large: settings.large }.hides_nothing(group)
-  }
-
-  claim result.decimals == settings.decimals and result.rows.size == changes.size
+  claim every group in result.groups { evidence.hides_nothing(group) }
+  claim result.decimals == decimals and result.rows.size == evidence.changes.size
   claim every at, row in result.rows {
-    row.is_true_to(changes[at], result.groups, points.last_digit(settings.decimals))
+    row.is_true_to(evidence.changes[at], result.groups, points.last_digit(decimals))
   }
 
-  claim are_titles_of(result.titles, basket, result.groups)
+  claim are_titles_of(result.titles, evidence.basket, result.groups)
 
   // Each group's pieces take its place, hold its items, and add up to the figure that it has
-  // when all are whole. That depends on neither the other months nor `settings.large`.
+  // when all are whole. That depends on neither the other months nor `evidence.large`.
   claim any pieces: List<List<Group>> {
     result.groups == pieces.flat_map(group => group)
       and are_pieces_of(pieces, own)
@@ -164,28 +153,27 @@ pub fn explain_own(
         share_out(
           row.printed,
           pieces,
-          Row.new(changes[at], own.members(), points.last_digit(settings.decimals)).printed,
+          Row.new(evidence.changes[at], own.members(), points.last_digit(decimals)).printed,
         )
       }
   }
 
-  evidence = Evidence { branches: basket.branches, changes, large: settings.large }
   wholes = own.members()
-  pieces = open_each(basket, evidence, wholes)
+  pieces = open_each(evidence, wholes)
   prove are_pieces_of(pieces, own)
 
-  step = points.last_digit(settings.decimals)
-  rows = changes.map(change => Row.new(change, wholes, step).opened(change, pieces, step))
+  step = points.last_digit(decimals)
+  rows = evidence.changes.map(change => Row.new(change, wholes, step).opened(change, pieces, step))
   prove every at, row in rows {
-    share_out(row.printed, pieces, Row.new(changes[at], wholes, step).printed)
+    share_out(row.printed, pieces, Row.new(evidence.changes[at], wholes, step).printed)
   }
 
   Breakdown {
     groups: side_by_side(pieces),
-    titles: piece_titles(basket, own.names, wholes, pieces),
+    titles: piece_titles(evidence.basket, own.names, wholes, pieces),
     colors: piece_colors(own.colors, pieces),
     rows,
-    decimals: settings.decimals,
+    decimals,
   }
 }
 
@@ -198,9 +186,9 @@ spec fn are_pieces_of(pieces: [List<Group>], own: OwnGroups) -> Bool {
 }
 
 // Returns each group's pieces.
-fn open_each(basket: Basket, evidence: Evidence, wholes: [Group]) -> List<List<Group>> {
+fn open_each(evidence: Evidence, wholes: [Group]) -> List<List<Group>> {
   claim result.size == wholes.size
-  claim every at, pieces in result { pieces == pieces_of(basket, evidence, wholes[at]) }
+  claim every at, pieces in result { pieces == pieces_of(evidence, wholes[at]) }
   claim every item: Item {
     result.sum(group => group.sum(piece => times_in(piece, item)))
       == wholes.sum(group => times_in(group, item))
@@ -211,11 +199,11 @@ fn open_each(basket: Basket, evidence: Evidence, wholes: [Group]) -> List<List<G
       == wholes.sum(group => change.spec_for_printing(group))
   }
 
-  wholes.map(whole => pieces_of(basket, evidence, whole))
+  wholes.map(whole => pieces_of(evidence, whole))
 }
 
 // They're in the basket's order, with the rest of the group last.
-fn pieces_of(basket: Basket, evidence: Evidence, whole: Group) -> List<Group> {
+fn pieces_of(evidence: Evidence, whole: Group) -> List<Group> {
   claim every item: Item {
     result.sum(piece => times_in(piece, item)) == times_in(whole, item)
   }
@@ -226,6 +214,7 @@ fn pieces_of(basket: Basket, evidence: Evidence, whole: Group) -> List<Group> {
 
   claim every piece in result { evidence.hides_nothing(piece) }
 
+  basket = evidence.basket
   var pieces = evidence.open_up(whole)
   pieces.sort_by_int(
     piece => naming.find_piece_holder(basket, whole, piece) else basket.branches.size

@@ -3,7 +3,8 @@ import ./prices
 
 fn explained(tenths: List<Int>, groups: Int) -> Breakdown {
   goods = basket_of(["Toys", "Food > Bread", "Food > Milk", "Rent", "Books"])
-  explain(goods, changes_of([tenths]), Settings { groups, large: 5 * tenth, decimals: 0 })
+  changes = changes_of([tenths])
+  explain(Evidence { basket: goods, changes, large: 5 * tenth }, Settings { groups, decimals: 0 })
 }
 
 test "groups are in the basket's order, with the catch-all last" {
@@ -36,12 +37,13 @@ fn from_prices(goods: [Good], settings: Settings) -> Breakdown {
 
   tree = basket.parse(weights)
   indexes = prices.parse("{codes}\n{before}\n{after}", tree.codes)
-  explain(tree, [linking.twelve_month_change(tree, indexes, month("2024-12"))], settings)
+  changes = [linking.twelve_month_change(tree, indexes, month("2024-12"))]
+  explain(Evidence { basket: tree, changes, large: 100 * tenth }, settings)
 }
 
 // Each group's contribution is its share divided by `total_weight`, in last digits, with no error.
 fn expect_fair_rounding(goods: [Good], groups: Int, decimals: Decimals) {
-  breakdown = from_prices(goods, Settings { groups, large: 100 * tenth, decimals })
+  breakdown = from_prices(goods, Settings { groups, decimals })
   total_weight = goods.sum(good => Int(good.weight))
   shares = breakdown.groups.map(group => {
     Int(10).pow(decimals) * group.sum(item => goods[item].weight * goods[item].percent)

@@ -1,4 +1,5 @@
 import ./chart_reader { Chart, Point, read_chart }
+import ./grouping { Evidence }
 import ./helpers { basket_of, breakdown_of, changes_of, tenth }
 import ./own_groups
 import ./report
@@ -205,9 +206,15 @@ fn expect_agreement(figures: Breakdown) {
 
 const goods: List<Text> = ["Food > Bread", "Food > Milk", "Food > Tea", "Rent", "Toys & games"]
 
-fn figures_of(tenths: [List<Int>], groups: Int = 5, decimals: points.Decimals = 1) -> Breakdown {
-  settings = breakdown.Settings { groups, large: 100 * tenth, decimals }
-  breakdown.explain(basket_of(goods), changes_of(tenths), settings)
+fn figures_of(
+  tenths: [List<Int>],
+  groups: Int = 5,
+  decimals: points.Decimals = 1,
+  first: Str = "2025-01",
+) -> Breakdown {
+  (tree, changes) = (basket_of(goods), changes_of(tenths, first))
+  evidence = Evidence { basket: tree, changes, large: 100 * tenth }
+  breakdown.explain(evidence, breakdown.Settings { groups, decimals })
 }
 
 type Months = List<[i16; 5]> where 1 <= it.size <= 6
@@ -221,8 +228,8 @@ test "the chart of a team's own groups shows what the table says" (months: Month
   tree = basket_of(goods)
   own = own_groups.parse("group,path,color\nTea,Food > Tea,\nCore,,#2f6497", tree)
   changes = changes_of(months.map(month => month.map(amount => Int(amount))))
-  settings = breakdown.Settings { groups: 8, large: tenth, decimals: 1 }
-  expect_agreement(breakdown.explain_own(tree, changes, settings, own))
+  evidence = Evidence { basket: tree, changes, large: tenth }
+  expect_agreement(breakdown.explain_own(evidence, own, decimals: 1))
 }
 
 // Each item swings above and below zero at its own pace.
@@ -254,8 +261,7 @@ test "a crowd of thin bands at the top or the bottom has a legible label for eac
 }
 
 fn years_named(first: Str, months: Int) -> Text {
-  settings = breakdown.Settings { groups: 2, large: 100 * tenth, decimals: 1 }
-  figures = breakdown.explain(basket_of(goods), changes_of(swings(months), first), settings)
+  figures = figures_of(swings(months), groups: 2, first: first)
   expect_agreement(figures)
   read_chart(svg(figures)).years().map(year => year.text).join(" ")
 }

@@ -2,7 +2,7 @@
 // reads them as files, and its groups are judged by whole numbers, which have no error.
 import ./basket { Basket, Item }
 import ./breakdown { Settings }
-import ./grouping { Group }
+import ./grouping { Evidence, Group }
 import ./helpers { month }
 import ./linking { Change }
 import ./own_groups
@@ -147,19 +147,13 @@ fn Sample.read(self, writing: Writing) -> (Basket, List<Change>) {
   (tree, changes)
 }
 
-// `small` is in shares.
-fn Sample.settings(self, groups: Int, small: Int? = none) -> Settings {
-  Settings {
-    groups,
-    large: @scale.limit(@large),
-    decimals: 2,
-    small: small.map(shares => @scale.limit(shares)),
-  }
+fn Sample.evidence(self, tree: Basket, changes: [Change]) -> Evidence {
+  Evidence { basket: tree, changes, large: @scale.limit(@large) }
 }
 
-fn Sample.shown(self, writing: Writing, settings: Settings) -> List<Group> {
+fn Sample.shown(self, writing: Writing, groups: Int, small: Nanopoints? = none) -> List<Group> {
   (tree, changes) = @read(writing)
-  breakdown.explain(tree, changes, settings).groups
+  breakdown.explain(@evidence(tree, changes), Settings { groups, decimals: 2, small }).groups
 }
 
 // The two own groups are Food, if there's any, and the rest.
@@ -171,7 +165,7 @@ fn Sample.own_groups(self) -> List<Group> {
 fn Sample.shown_own(self, writing: Writing) -> List<Group> {
   (tree, changes) = @read(writing)
   file = "group,path\n{if @own_groups().size == 2 { "Food,Food\n" } else { "" }}Core,"
-  breakdown.explain_own(tree, changes, @settings(8), own_groups.parse(file, tree)).groups
+  breakdown.explain_own(@evidence(tree, changes), own_groups.parse(file, tree), decimals: 2).groups
 }
 
 type Wanted = Int where 1 <= it <= 11
@@ -185,9 +179,9 @@ test "by whole numbers, no group hides movements of --large, whatever the option
 ) {
   for large in 1..=9 {
     sample = Sample { goods, scale, large }
-    groups = sample.shown(writing, sample.settings(1))
-      + sample.shown(writing, sample.settings(wanted))
-      + sample.shown(writing, sample.settings(wanted, small))
+    groups = sample.shown(writing, 1)
+      + sample.shown(writing, wanted)
+      + sample.shown(writing, wanted, scale.limit(small))
       + sample.shown_own(writing)
     expect groups.first_where(group => sample.hides_something(group)) is none
   }
@@ -198,8 +192,7 @@ test "the groups are the whole-number model's, ties and all, however the files a
   writing: Writing,
 ) {
   for wanted in 1..=sample.items().size {
-    expect sample.shown(writing, sample.settings(wanted)).sorted()
-      == sample.expected(wanted).sorted()
+    expect sample.shown(writing, wanted).sorted() == sample.expected(wanted).sorted()
   }
 
   expect sample.shown_own(writing).sorted()
@@ -213,7 +206,7 @@ test "the same groups are folded, however the files are written" (
 ) {
   for small in 1..=9 {
     // With 1,024 as the total, an odd number of shares is half a nanopoint short of this.
-    settings = Settings { ..sample.settings(wanted), small: sample.scale.limit(small) + 1 }
-    expect sample.shown(writings[0], settings) == sample.shown(writings[1], settings)
+    limit = sample.scale.limit(small) + 1
+    expect sample.shown(writings[0], wanted, limit) == sample.shown(writings[1], wanted, limit)
   }
 }

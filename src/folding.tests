@@ -38,7 +38,7 @@ fn merged(tenths: List<List<Int>>, catch_all: Group? = none, paths: List<Text>? 
   groups = List.filled_by(tenths[0].size, item => List.filled(1, item))
   goods = basket_of(paths else List.filled_by(groups.size, item => "Item {item}"))
   changes = changes_of(tenths)
-  evidence = Evidence { branches: goods.branches, changes, large: 5 * tenth }
+  evidence = Evidence { basket: goods, changes, large: 5 * tenth }
   merge(groups, try choose(evidence, groups, catch_all, 10 * tenth))
 }
 

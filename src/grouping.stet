@@ -1,17 +1,17 @@
 // Chooses the groups to display. All items start in one group, and each step takes one branch out
 // of a group and makes it a group of its own.
-import ./basket { Branch, Item }
+import ./basket { Basket, Branch, Item }
 import ./linking { Change }
 import ./points { Attopoints, Nanopoints }
 
 pub type Group = List<Item>
 
 // What the choice is based on. A movement is large if it's at least `large`, up or down.
-pub data Evidence { branches: [Branch], changes: [Change], large: Nanopoints } where large > 0
+pub data Evidence { basket: read Basket, changes: [Change], large: Nanopoints } where large > 0
 
 // In no month does a branch move far one way while the rest of its group moves far the other way.
 pub spec fn Evidence.hides_nothing(self, group: [Item]) -> Bool {
-  every branch in @branches {
+  every branch in @basket.branches {
     every change in @changes {
       not cancels(change, group, shared_items(branch, group), points.least_large(@large))
     }
@@ -94,7 +94,7 @@ pub proof fn opposites_are_apart(
   down: Branch,
 ) {
   require evidence.hides_nothing(group) and evidence.changes.has(change)
-  require evidence.branches.has(up) and evidence.branches.has(down)
+  require evidence.basket.branches.has(up) and evidence.basket.branches.has(down)
   claim change.spec_for_choosing(shared_items(up, group)) < evidence.large * points.one_nanopoint
     or change.spec_for_choosing(shared_items(down, group)) > -evidence.large * points.one_nanopoint
 }
@@ -135,20 +135,20 @@ data Part { branch: Int, items: Group }
 
 // There's one for each branch that could split the group.
 fn Evidence.parts_of(self, group: Group) -> List<Part> {
-  claim every branch in @branches {
+  claim every branch in @basket.branches {
     shared_items(branch, group).is_empty()
       or shared_items(branch, group) == group
       or any part in result { part.items == shared_items(branch, group) }
   }
 
   claim every part in result {
-    any branch in @branches { part.items == shared_items(branch, group) }
+    any branch in @basket.branches { part.items == shared_items(branch, group) }
   }
 
   members = Set.of(group)
-  parts = List.filled_by(@branches.size, branch => Part {
+  parts = List.filled_by(@basket.branches.size, branch => Part {
     branch,
-    items: @branches[branch].items.filter(item => members.has(item)),
+    items: @basket.branches[branch].items.filter(item => members.has(item)),
   })
 
   parts.filter(part => not part.items.is_empty() and part.items != group)

@@ -13,7 +13,7 @@ const paths: List<Text> = [
 fn groups_for(tenths: List<List<Int>>, wanted: Int = 1) -> List<Group> {
   goods = basket_of(paths)
   changes = changes_of(tenths)
-  evidence = Evidence { branches: goods.branches, changes, large: 5 * tenth }
+  evidence = Evidence { basket: goods, changes, large: 5 * tenth }
   evidence.choose_groups([0, 1, 2, 3, 4, 5], wanted).sorted()
 }
 

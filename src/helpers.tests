@@ -2,6 +2,7 @@ import csv
 import time { YearMonth }
 import ./basket { Basket }
 import ./breakdown { Breakdown, Settings }
+import ./grouping { Evidence }
 import ./linking { Change }
 import ./points
 
@@ -29,6 +30,7 @@ pub fn changes_of(tenths: [List<Int>], first: Str = "2025-01") -> List<Change> {
 
 // A breakdown with one decimal, and a group for each item that moves.
 pub fn breakdown_of(paths: [Text], tenths: [List<Int>]) -> Breakdown {
-  settings = Settings { groups: paths.size, large: tenth, decimals: 1 }
-  breakdown.explain(basket_of(paths), changes_of(tenths), settings)
+  (tree, changes) = (basket_of(paths), changes_of(tenths))
+  evidence = Evidence { basket: tree, changes, large: tenth }
+  breakdown.explain(evidence, Settings { groups: paths.size, decimals: 1 })
 }

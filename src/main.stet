@@ -6,6 +6,7 @@ import time { YearMonth }
 import ./basket { Basket }
 import ./breakdown { Breakdown, Settings }
 import ./chart
+import ./grouping { Evidence }
 import ./linking
 import ./own_groups
 import ./points { Decimals }
@@ -84,16 +85,19 @@ fn work_out(options: Options) -> Breakdown {
     fail Failure.bad_data("{e}")
   }
 
+  evidence = Evidence { basket: goods, changes, large: (options.large else default_large).units }
+  if groups_text is some(text) {
+    own = own_groups.parse(text, goods) catch e { fail Failure.bad_data("in the groups, {e}") }
+    return breakdown.explain_own(evidence, own, options.decimals)
+  }
+
   settings = Settings {
     groups: options.groups else default_groups,
-    large: (options.large else default_large).units,
     decimals: options.decimals,
     small: options.small?.units,
   }
 
-  text = groups_text else return breakdown.explain(goods, changes, settings)
-  own = own_groups.parse(text, goods) catch e { fail Failure.bad_data("in the groups, {e}") }
-  breakdown.explain_own(goods, changes, settings, own)
+  breakdown.explain(evidence, settings)
 }
 
 fn save_chart(options: Options, out: Path, figures: Breakdown) {

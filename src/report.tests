@@ -1,6 +1,7 @@
 // These tests draw trees of many shapes, and judge the table as a reader would: by its names, the
 // lines under it and the items' paths.
 import csv
+import ./grouping { Evidence }
 import ./helpers { basket_of, changes_of, tenth }
 import ./own_groups
 import ./table_reader { Table, last_digits, read_table }
@@ -21,8 +22,8 @@ fn table_of(
 ) -> Table {
   tree = basket_of(goods.map(good => good.path.join(" > ")))
   changes = changes_of(List.filled_by(2, month => goods.map(good => Int(good.tenths[month]))))
-  settings = breakdown.Settings { groups, large: large_tenths * tenth, decimals, small }
-  read_table(text(breakdown.explain(tree, changes, settings)))
+  evidence = Evidence { basket: tree, changes, large: large_tenths * tenth }
+  read_table(text(breakdown.explain(evidence, breakdown.Settings { groups, decimals, small })))
 }
 
 // In the basket's order, with parents first.
@@ -245,8 +246,8 @@ fn own_table_of(goods: [Good], rules: [Rule]) -> Table {
 
   tree = basket_of(goods.map(good => good.path.join(" > ")))
   changes = changes_of(List.filled_by(2, month => goods.map(good => Int(good.tenths[month]))))
-  settings = breakdown.Settings { groups: 8, large: large_tenths * tenth, decimals: 0 }
-  read_table(text(breakdown.explain_own(tree, changes, settings, own_groups.parse(file, tree))))
+  evidence = Evidence { basket: tree, changes, large: large_tenths * tenth }
+  read_table(text(breakdown.explain_own(evidence, own_groups.parse(file, tree), decimals: 0)))
 }
 
 // Also expects that its line lists the fewest branches, and doesn't just repeat its name.
