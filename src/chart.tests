@@ -1,6 +1,8 @@
 import ./chart_reader { Chart, Point, read_chart }
+import ./chosen_breakdown { Settings }
 import ./grouping { Evidence }
 import ./helpers { basket_of, breakdown_of, changes_of, tenth }
+import ./own_breakdown
 import ./own_groups
 import ./report
 import ./table_reader { Table, number, read_table }
@@ -214,7 +216,7 @@ fn figures_of(
 ) -> Breakdown {
   (tree, changes) = (basket_of(goods), changes_of(tenths, first))
   evidence = Evidence { basket: tree, changes, large: 100 * tenth }
-  breakdown.explain(evidence, breakdown.Settings { groups, decimals })
+  chosen_breakdown.explain(evidence, Settings { groups, decimals })
 }
 
 type Months = List<[i16; 5]> where 1 <= it.size <= 6
@@ -229,7 +231,7 @@ test "the chart of a team's own groups shows what the table says" (months: Month
   own = own_groups.parse("group,path,color\nTea,Food > Tea,\nCore,,#2f6497", tree)
   changes = changes_of(months.map(month => month.map(amount => Int(amount))))
   evidence = Evidence { basket: tree, changes, large: tenth }
-  expect_agreement(breakdown.explain_own(evidence, own, decimals: 1))
+  expect_agreement(own_breakdown.explain(evidence, own, decimals: 1))
 }
 
 // Each item swings above and below zero at its own pace.

@@ -1,10 +1,11 @@
 // These tests draw baskets of round figures, which often tie or reach --large exactly. The program
 // reads them as files, and its groups are judged by whole numbers, which have no error.
 import ./basket { Basket, Item }
-import ./breakdown { Settings }
+import ./chosen_breakdown { Settings }
 import ./grouping { Evidence, Group }
 import ./helpers { month }
 import ./linking { Change }
+import ./own_breakdown
 import ./own_groups
 import ./points { Nanopoints }
 import ./prices
@@ -153,7 +154,7 @@ fn Sample.evidence(self, tree: Basket, changes: [Change]) -> Evidence {
 
 fn Sample.shown(self, writing: Writing, groups: Int, small: Nanopoints? = none) -> List<Group> {
   (tree, changes) = @read(writing)
-  breakdown.explain(@evidence(tree, changes), Settings { groups, decimals: 2, small }).groups
+  chosen_breakdown.explain(@evidence(tree, changes), Settings { groups, decimals: 2, small }).groups
 }
 
 // The two own groups are Food, if there's any, and the rest.
@@ -165,7 +166,7 @@ fn Sample.own_groups(self) -> List<Group> {
 fn Sample.shown_own(self, writing: Writing) -> List<Group> {
   (tree, changes) = @read(writing)
   file = "group,path\n{if @own_groups().size == 2 { "Food,Food\n" } else { "" }}Core,"
-  breakdown.explain_own(@evidence(tree, changes), own_groups.parse(file, tree), decimals: 2).groups
+  own_breakdown.explain(@evidence(tree, changes), own_groups.parse(file, tree), decimals: 2).groups
 }
 
 type Wanted = Int where 1 <= it <= 11

@@ -1,7 +1,8 @@
 import csv
 import time { YearMonth }
 import ./basket { Basket }
-import ./breakdown { Breakdown, Settings }
+import ./breakdown { Breakdown }
+import ./chosen_breakdown { Settings }
 import ./grouping { Evidence }
 import ./linking { Change }
 import ./points
@@ -32,5 +33,5 @@ pub fn changes_of(tenths: [List<Int>], first: Str = "2025-01") -> List<Change> {
 pub fn breakdown_of(paths: [Text], tenths: [List<Int>]) -> Breakdown {
   (tree, changes) = (basket_of(paths), changes_of(tenths))
   evidence = Evidence { basket: tree, changes, large: tenth }
-  breakdown.explain(evidence, Settings { groups: paths.size, decimals: 1 })
+  chosen_breakdown.explain(evidence, Settings { groups: paths.size, decimals: 1 })
 }

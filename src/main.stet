@@ -4,10 +4,12 @@ import io
 import system
 import time { YearMonth }
 import ./basket { Basket }
-import ./breakdown { Breakdown, Settings }
+import ./breakdown { Breakdown }
 import ./chart
+import ./chosen_breakdown { Settings }
 import ./grouping { Evidence }
 import ./linking
+import ./own_breakdown
 import ./own_groups
 import ./points { Decimals }
 import ./prices { Prices }
@@ -88,7 +90,7 @@ fn work_out(options: Options) -> Breakdown {
   evidence = Evidence { basket: goods, changes, large: (options.large else default_large).units }
   if groups_text is some(text) {
     own = own_groups.parse(text, goods) catch e { fail Failure.bad_data("in the groups, {e}") }
-    return breakdown.explain_own(evidence, own, options.decimals)
+    return own_breakdown.explain(evidence, own, options.decimals)
   }
 
   settings = Settings {
@@ -97,7 +99,7 @@ fn work_out(options: Options) -> Breakdown {
     small: options.small?.units,
   }
 
-  breakdown.explain(evidence, settings)
+  chosen_breakdown.explain(evidence, settings)
 }
 
 fn save_chart(options: Options, out: Path, figures: Breakdown) {

@@ -1,8 +1,10 @@
 // These tests draw trees of many shapes, and judge the table as a reader would: by its names, the
 // lines under it and the items' paths.
 import csv
+import ./chosen_breakdown { Settings }
 import ./grouping { Evidence }
 import ./helpers { basket_of, changes_of, tenth }
+import ./own_breakdown
 import ./own_groups
 import ./table_reader { Table, last_digits, read_table }
 
@@ -23,7 +25,7 @@ fn table_of(
   tree = basket_of(goods.map(good => good.path.join(" > ")))
   changes = changes_of(List.filled_by(2, month => goods.map(good => Int(good.tenths[month]))))
   evidence = Evidence { basket: tree, changes, large: large_tenths * tenth }
-  read_table(text(breakdown.explain(evidence, breakdown.Settings { groups, decimals, small })))
+  read_table(text(chosen_breakdown.explain(evidence, Settings { groups, decimals, small })))
 }
 
 // In the basket's order, with parents first.
@@ -247,7 +249,7 @@ fn own_table_of(goods: [Good], rules: [Rule]) -> Table {
   tree = basket_of(goods.map(good => good.path.join(" > ")))
   changes = changes_of(List.filled_by(2, month => goods.map(good => Int(good.tenths[month]))))
   evidence = Evidence { basket: tree, changes, large: large_tenths * tenth }
-  read_table(text(breakdown.explain_own(evidence, own_groups.parse(file, tree), decimals: 0)))
+  read_table(text(own_breakdown.explain(evidence, own_groups.parse(file, tree), decimals: 0)))
 }
 
 // Also expects that its line lists the fewest branches, and doesn't just repeat its name.

@@ -1,4 +1,5 @@
 import ./helpers { basket_of, changes_of, month, tenth }
+import ./linking
 import ./prices
 
 fn explained(tenths: List<Int>, groups: Int) -> Breakdown {
