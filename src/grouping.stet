@@ -43,7 +43,30 @@ pub fn Evidence.choose_groups(self, items: Group, wanted: Int) -> List<Group> {
 
   claim every group in result { @hides_nothing(group) }
 
-  var groups = @open_up(items)
+  needed = @open_up(items)
+  colored = @give_spare_colors(needed, wanted)
+  @single_out_movers(colored, wanted)
+}
+
+// The same items are in other groups, which still hide nothing.
+spec fn Evidence.regroups(self, before: [Group], after: [Group]) -> Bool {
+  (every item: Item {
+    after.sum(group => times_in(group, item)) == before.sum(group => times_in(group, item))
+  })
+    and (every change in @changes {
+      after.sum(group => change.spec_for_printing(group))
+        == before.sum(group => change.spec_for_printing(group))
+    })
+    and every group in after { @hides_nothing(group) }
+}
+
+// Takes out the part that most deserves a color, until there are `wanted` groups or no group has
+// two parts that move.
+fn Evidence.give_spare_colors(self, before: List<Group>, wanted: Int) -> List<Group> {
+  proved require every group in before { @hides_nothing(group) }
+  claim @regroups(before, result)
+
+  var groups = before
   var offers = groups.map(group => @best_offer(group))  // by group
   while groups.size < wanted and find_best(offers) is some(at) {
     // Each group has one offer.
@@ -60,9 +83,20 @@ pub fn Evidence.choose_groups(self, items: Group, wanted: Int) -> List<Group> {
     groups += pieces
   }
 
-  if groups.size >= wanted { return groups }
+  groups
+}
 
-  for item in @lone_movers(groups) {
+// An item that moves among still ones earns no color, since the band that it leaves would be empty.
+// But a reader wants it named, so it gets any place that's left.
+fn Evidence.single_out_movers(self, before: List<Group>, wanted: Int) -> List<Group> {
+  proved require every group in before { @hides_nothing(group) }
+  claim @regroups(before, result)
+
+  // Most runs have no place left, and are spared the search for movers.
+  if before.size >= wanted { return before }
+
+  var groups = before
+  for item in @lone_movers(before) {
     if groups.size >= wanted { break }
 
     at = groups.find_where(group => group.has(item)) else panic("every item is in a group")
