@@ -69,13 +69,14 @@ fn Evidence.give_spare_colors(self, before: List<Group>, wanted: Int) -> List<Gr
   var groups = before
   var offers = groups.map(group => @best_offer(group))  // by group
   while groups.size < wanted and find_best(offers) is some(at) {
-    // Each group has one offer.
+    // Each group has one entry, even if it has no offer.
     invariant offers.size == groups.size
 
     // No offer is stale, or kept beside the wrong group.
     invariant every kept, offer in offers { identical(offer, @best_offer(groups[kept])) }
 
-    (inside, rest) = @split(groups.remove(at), offers.remove(at).part.items)
+    best = offers.remove(at) else panic("the best is an offer")
+    (inside, rest) = @split(groups.remove(at), best.part.items)
 
     // Taking a branch out changes what the others are set against, so they may cancel now.
     pieces = @open_up(inside) + @open_up(rest)
@@ -167,7 +168,7 @@ fn Evidence.split(self, group: Group, part: Group) -> (Group, Group) {
 // The items that a branch has in a group. `branch` is its position in the basket.
 data Part { branch: Int, items: Group }
 
-// There's one for each branch that could split the group.
+// There's one for each branch that could split the group, in the basket's order.
 fn Evidence.parts_of(self, group: Group) -> List<Part> {
   claim every branch in @basket.branches {
     shared_items(branch, group).is_empty()
@@ -215,16 +216,17 @@ fn Evidence.most_canceled(self, group: Group) -> Group? {
 
   if @allows(group) { return none }
 
-  var offers = @parts_of(group).map(part => Offer { part, worth: 0 })
+  parts = @parts_of(group)
+  var worst: List<Attopoints> = List.filled(parts.size, 0)  // by part, in its worst month
   for change in @changes {
     whole = change.sum_for_choosing(group)
-    for edit offer in offers {
-      inside = change.sum_for_choosing(offer.part.items)
-      offer.worth = max(offer.worth, canceled(inside, whole - inside))
+    for at, part in parts {
+      inside = change.sum_for_choosing(part.items)
+      worst[at] = max(worst[at], canceled(inside, whole - inside))
     }
   }
 
-  offers[find_best(offers) else panic("one is large")].part.items
+  parts[find_largest(worst) else panic("one is large")].items
 }
 
 // How much of each of two movements is lost from view when they're added.
@@ -232,42 +234,51 @@ fn canceled(a: Attopoints, b: Attopoints) -> Attopoints {
   if (a < 0) == (b < 0) { 0 } else { min(a.abs(), b.abs()) }
 }
 
-// A part that could be taken out of its group, and how much that would bring into view.
-data Offer { part: Part, worth: Attopoints }
-
-// Returns the position of the offer that's worth most, or none if they're worth nothing. In a tie,
-// the branch that's first in the basket wins.
-fn find_best(offers: [Offer]) -> Int? {
-  most = (try offers.max_by(offer => offer.worth)).worth
+// Returns the position of the first amount that ties for the largest, or none if all are nothing.
+fn find_largest(amounts: [Attopoints]) -> Int? {
+  most = try amounts.max()
   if points.is_nothing(most) { return none }
 
   least = points.least_equal(most)
-  offers.find_min_by(offer => (offer.worth < least, offer.part.branch))
+  amounts.find_where(amount => amount >= least)
 }
 
-// The part of a group that most deserves its own color. A split makes two bands in the chart, and
-// the best one is that whose smaller band has the most area.
-fn Evidence.best_offer(self, group: Group) -> Offer {
-  nothing = Offer { part: Part { branch: 0, items: [] }, worth: 0 }
-  if group.size == 1 { return nothing }
+// A part that could get its own color. Taking it out of its group makes two bands in the chart, and
+// `area` is that of the smaller one.
+data Offer { part: Part, area: Attopoints }
+data Bands { inside: Attopoints = 0, rest: Attopoints = 0 }
+
+// Returns the group's offer with the most area, or none if it has no two parts that move.
+fn Evidence.best_offer(self, group: Group) -> Offer? {
+  if group.size == 1 { return none }
 
   parts = @parts_of(group)
-  var areas = List.filled(parts.size, Areas {})  // by part
+  var bands = List.filled(parts.size, Bands {})  // by part
   for change in @changes {
     whole = change.sum_for_choosing(group)
     for at, part in parts {
       inside = change.sum_for_choosing(part.items)
-      areas[at].inside += inside.abs()
-      areas[at].rest += (whole - inside).abs()
+      bands[at].inside += inside.abs()
+      bands[at].rest += (whole - inside).abs()
     }
   }
 
-  offers = List.filled_by(parts.size, at => Offer {
-    part: parts[at],
-    worth: min(areas[at].inside, areas[at].rest),
-  })
-
-  offers[find_best(offers) else return nothing]
+  areas = bands.map(both => min(both.inside, both.rest))
+  best = try find_largest(areas)
+  Offer { part: parts[best], area: areas[best] }
 }
 
-data Areas { inside: Attopoints = 0, rest: Attopoints = 0 }
+// Returns the position of the offer with the most area, or none if that's nothing, as it can be if
+// the offer won a near tie. The groups aren't in the basket's order, so a tie goes by the branches.
+fn find_best(offers: [Offer?]) -> Int? {
+  most = try offers.filter_map(offer => offer?.area).max()
+  if points.is_nothing(most) { return none }
+
+  least = points.least_equal(most)
+  var tied = List<(Int, Int)>()
+  for at, entry in offers {
+    if entry is some(offer) and offer.area >= least { tied.push((offer.part.branch, at)) }
+  }
+
+  tied.min().map(((_, at)) => at)
+}

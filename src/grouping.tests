@@ -56,6 +56,13 @@ test "in a tie for a color, the first branch wins, whichever group it's in" {
   expect groups_for([[3, 0, 3, 3, 3, 3]], wanted: 3) == [[0, 1], [2, 3, 4], [5]]
 }
 
+test "a part that ties for a color, but is too slight to count as moving, doesn't get it" {
+  goods = basket_of(["A", "B", "C"])
+  changes = [Change.of(helpers.month("2025-01"), [4e-11, 6e-11, 6e-11]) else panic("they're tiny")]
+  evidence = Evidence { basket: goods, changes, large: tenth }
+  expect evidence.choose_groups([0, 1, 2], 2).sorted() == [[0, 2], [1]]
+}
+
 test "items that never move aren't parted from each other" {
   expect groups_for([[0, 0, 0, 0, 0, 0]], wanted: 6).size == 1
   expect groups_for([[4, 0, 0, 0, 0, 3]], wanted: 6) == [[0], [1], [2, 3, 4], [5]]
