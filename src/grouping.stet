@@ -189,7 +189,9 @@ fn Evidence.parts_of(self, group: Group) -> List<Part> {
   parts.filter(part => not part.items.is_empty() and part.items != group)
 }
 
-// Whether the items may be shown as one group.
+// Whether the items may be shown as one group. That's so if no part's `canceled` against the rest
+// is large, but folding asks this of every group that it tries, and testing a range is quicker.
+// `canceled` is for where the amount itself is needed, or there's only one pair to judge.
 pub fn Evidence.allows(self, group: Group) -> Bool {
   claim result == @hides_nothing(group)
 
