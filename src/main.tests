@@ -7,7 +7,7 @@ import ./helpers { month }
 import ./palette
 import ./table_reader { last_digits, number, read_table }
 
-const basket_csv = """
+pub const basket_csv = """
   code,path,2024,2025
   bread,Food > Bread,20,10
   milk,Food > Milk,20,10
@@ -16,7 +16,7 @@ const basket_csv = """
   """
 
 // In 2024, rent and gas cancel exactly.
-const prices_csv = """
+pub const prices_csv = """
   month,bread,milk,rent,gas
   2023-12,100,100,100,100
   2024-01,100,100,100,100
@@ -24,7 +24,7 @@ const prices_csv = """
   2025-01,105,105,110,88
   """
 
-fn with_tool(scene: fn()) {
+pub fn with_tool(scene: fn()) {
   scenarios.run(
     main,
     autostart: false,
@@ -33,7 +33,7 @@ fn with_tool(scene: fn()) {
   )
 }
 
-fn refusal(message: Str, exit_code: u8 = 1) -> CommandResult {
+pub fn refusal(message: Str, exit_code: u8 = 1) -> CommandResult {
   CommandResult { exit_code, stderr: "inflation: {message}\n" }
 }
 
@@ -272,7 +272,7 @@ test "an empty year or month after the data has started is still refused" with s
   })
 }
 
-fn run_with(basket_text: Str, prices_text: Str, options: Str) -> CommandResult {
+pub fn run_with(basket_text: Str, prices_text: Str, options: Str = "") -> CommandResult {
   write_file("basket", basket_text)
   write_file("prices", prices_text)
   run_command("basket prices {options}")
@@ -423,9 +423,12 @@ test "the example's seven years are the same when its indexes restart" with scen
     "--decimals 6 --groups 25",
     "--from 2022-03 --to 2023-07 --large 0.1",
     "--groups 20 --small 1",
+    "--own-groups groups",
+    "--own-groups groups --decimals 6 --large 0.05",
   )
   (weights, running) = (example_basket.utf8_lossy(), example_prices.utf8_lossy())
   with_tool(() => {
+    write_file("groups", example_groups)
     expect table_and_chart(weights, restated_each_year(running), "--restarts {options}")
       == table_and_chart(weights, running, options)
   })
@@ -496,9 +499,10 @@ test "with --restarts, a blank cell is refused just if the month shown needs it"
   })
 }
 
-test "--help lists --restarts" with scenarios {
+test "--help lists the options" with scenarios {
+  option = each("--restarts", "--own-groups FILE", "--small POINTS")
   with_tool(() => {
-    expect run_command("--help").stdout.contains("\n  --restarts  ")
+    expect run_command("--help").stdout.contains("\n  {option}  ")
   })
 }
 
@@ -626,11 +630,12 @@ test "a mistake in the groups is named" with scenarios {
   })
 }
 
-test "--groups is refused beside --own-groups, even at its default" with scenarios {
+test "--groups, even at its default, and --small are refused beside --own-groups" with scenarios {
+  (option, value) = each(("--groups", "8"), ("--small", "0.1"))
   with_tool(() => {
-    outcome = run_own(three_groups, all_rising, "--groups 8")
+    outcome = run_own(three_groups, all_rising, "{option} {value}")
     expect outcome.exit_code == 2 and outcome.stdout == ""
-    expect outcome.stderr.contains("--groups can't be used with --own-groups")
+    expect outcome.stderr.contains("{option} can't be used with --own-groups")
   })
 }
 
@@ -697,16 +702,6 @@ test "every release gives an own group the same figures, place and color" with s
   })
 }
 
-test "the example's own groups are the same when its indexes restart" with scenarios {
-  options = "--own-groups groups {each("", "--decimals 6 --large 0.05")}"
-  (weights, running) = (example_basket.utf8_lossy(), example_prices.utf8_lossy())
-  with_tool(() => {
-    write_file("groups", example_groups)
-    expect table_and_chart(weights, restated_each_year(running), "--restarts {options}")
-      == table_and_chart(weights, running, options)
-  })
-}
-
 test "of an own group's pieces that lose the same, the first is rounded up" with scenarios {
   goods = "code,path,2024\na,A,1\nb,B,1\nc,C,1"
   indexes = "month,a,b,c\n2023-12,100,100,100\n2024-12,104,95,100"
@@ -714,22 +709,6 @@ test "of an own group's pieces that lose the same, the first is rounded up" with
     write_file("groups", "group,path\nCore,\nC,C")
     expect read_table(run_with(goods, indexes, "--own-groups groups").stdout).rows[0].figures
       == ["1.34", "-1.67", "0.00"]
-  })
-}
-
-test "damaged groups give a table or a refusal" (position: u8, new_byte: Ascii?) with scenarios {
-  var input = concat(["group,path,color\nFood,Food,#5aa469\nGas,Housing > Home energy,\nCore,,"])
-  at = Int(position) % input.size
-  if new_byte is some(byte) { input[at] = byte } else { input.truncate(at) }
-  with_tool(() => {
-    outcome = run_own(input.utf8_lossy(), petrol_falling)
-    expect outcome.exit_code == if outcome.stdout.is_empty() { 1 } else { 0 }
-  })
-}
-
-test "--help lists --own-groups" with scenarios {
-  with_tool(() => {
-    expect run_command("--help").stdout.contains("\n  --own-groups FILE  ")
   })
 }
 
@@ -909,21 +888,6 @@ test "--small refuses what --large does, in the same words" with scenarios {
   })
 }
 
-test "--small is refused beside --own-groups" with scenarios {
-  with_tool(() => {
-    write_file("groups", "group,path\nHousing,Rent\nCore,\n")
-    outcome = run_shopping(near_a_tenth, "--small 0.1 --own-groups groups")
-    expect outcome.exit_code == 2 and outcome.stdout == ""
-    expect outcome.stderr.contains("--small can't be used with --own-groups")
-  })
-}
-
-test "--help lists --small" with scenarios {
-  with_tool(() => {
-    expect run_command("--help").stdout.contains("\n  --small POINTS  ")
-  })
-}
-
 test "a mistake in a file is named" with scenarios {
   with_tool(() => {
     expect run_command("basket x") == refusal("\"x\": no such file or folder", exit_code: 2)
@@ -942,15 +906,25 @@ test "a bad option is refused" with scenarios {
   with_tool(() => { expect run_command("basket prices {option}").exit_code == 2 })
 }
 
-test "damaged input gives a table or a refusal" (in_basket: Bool, position: u8, new_byte: Ascii?)
-    with scenarios {
-  var input = concat([if in_basket { basket_csv } else { prices_csv }])
-  at = Int(position) % input.size
-  if new_byte is some(byte) { input[at] = byte } else { input.truncate(at) }
+// Changes one byte, or cuts the text short there if there's no new one.
+fn damaged(text: Str, position: u8, new_byte: Ascii?) -> Text {
+  var bytes = copy text.bytes
+  at = Int(position) % bytes.size
+  if new_byte is some(byte) { bytes[at] = byte } else { bytes.truncate(at) }
+  bytes.utf8_lossy()
+}
+
+test "a damaged file gives a table or a refusal" (position: u8, new_byte: Ascii?) with scenarios {
+  groups = "group,path,color\nFood,Food,#5aa469\nGas,Housing > Home energy,\nCore,,"
   with_tool(() => {
-    write_file(if in_basket { "basket" } else { "prices" }, input)
-    outcome = run_command("basket prices")
-    expect outcome.exit_code == if outcome.stdout.is_empty() { 1 } else { 0 }
+    outcomes = [
+      run_with(damaged(basket_csv, position, new_byte), prices_csv),
+      run_with(basket_csv, damaged(prices_csv, position, new_byte)),
+      run_own(damaged(groups, position, new_byte), petrol_falling),
+    ]
+    for outcome in outcomes {
+      expect outcome.exit_code == if outcome.stdout.is_empty() { 1 } else { 0 }
+    }
   })
 }
 
@@ -982,8 +956,7 @@ test "a row for the total is refused" with scenarios {
   problem = `"Overall index" looks like a total, since it weighs as much as all the other rows`
   advice = "Remove it or, if it's a real item, put it under a branch"
   with_tool(() => {
-    expect run_with(with_total, indexes, "")
-      == refusal("in the basket, line 2: {problem}. {advice}")
+    expect run_with(with_total, indexes) == refusal("in the basket, line 2: {problem}. {advice}")
   })
 }
 
@@ -1009,7 +982,7 @@ test "an item under a branch may be half of the basket" with scenarios {
 
     """
   with_tool(() => {
-    expect run_with(goods, indexes, "") == CommandResult { stdout: expected }
+    expect run_with(goods, indexes) == CommandResult { stdout: expected }
   })
 }
 
@@ -1034,10 +1007,10 @@ test "two stray quotes can't swallow a month, an item or a group's row" with sce
     2025-02,107,103,102,"
     """
   with_tool(() => {
-    expect run_with(goods, indexes, "") == line_break_in("prices", 6)
+    expect run_with(goods, indexes) == line_break_in("prices", 6)
 
     strays = goods.replace("Food > Bread", `"Food > Bread`).replace("Meat", `32"`)
-    expect run_with(strays, indexes.replace(`"`, ""), "") == line_break_in("basket", 2)
+    expect run_with(strays, indexes.replace(`"`, "")) == line_break_in("basket", 2)
     expect run_own("group,path\nCore,\n\"Food,Food\nHomes\",Housing", all_rising)
       == line_break_in("groups", 3)
   })
@@ -1141,7 +1114,7 @@ test "the one item that moved is named" with scenarios {
 
     """
   with_tool(() => {
-    expect run_with(goods, indexes, "") == CommandResult { stdout: expected }
+    expect run_with(goods, indexes) == CommandResult { stdout: expected }
   })
 }
 
@@ -1220,7 +1193,7 @@ test "items come and go, in a file whose rows and columns are in any order" with
 
     """
   with_tool(() => {
-    expect run_with(goods, indexes, "") == CommandResult { stdout: expected }
+    expect run_with(goods, indexes) == CommandResult { stdout: expected }
   })
 }
 
@@ -1343,7 +1316,7 @@ test "a year that the basket has no column for is refused" with scenarios {
     2025-01,106,102
     """
   with_tool(() => {
-    expect run_with(goods, indexes, "") == refusal("the basket has no weights for 2025")
+    expect run_with(goods, indexes) == refusal("the basket has no weights for 2025")
   })
 }
 
@@ -1360,7 +1333,7 @@ test "a branch's own row is refused even if it's spelled with a no-break space" 
     2024-12,105,102,105
     """
   with_tool(() => {
-    expect run_with(goods, indexes, "")
+    expect run_with(goods, indexes)
       == refusal(`in the basket, line 4: "Fresh food" is an item, so it can be on only one line`)
   })
 }
