@@ -2,9 +2,7 @@
 import server/scenarios {
   CommandResult, check_all_or_nothing, read_file, run_command, start_command, write_file,
 }
-import ./chart_reader { read_chart }
 import ./helpers { month }
-import ./palette
 import ./table_reader { last_digits, number, read_table }
 
 pub const basket_csv = """
@@ -127,48 +125,6 @@ test "the chart is saved, and the table is the same" with scenarios {
   with_tool(() => {
     expect run_command("basket prices -o chart.svg") == run_command("basket prices")
     expect read_file("chart.svg") is some(picture) and picture.contains("Prices rose 5.06%")
-  })
-}
-
-const example_basket: [u8] = embed "../example/basket.csv"
-const example_prices: [u8] = embed "../example/prices.csv"
-
-test "seven years add up as printed, and the saved chart has the same figures" with scenarios {
-  (decimals, groups) = each((0, 25), (1, 1), (2, 8), (6, 12))
-  with_tool(() => {
-    write_file("basket", example_basket)
-    write_file("prices", example_prices)
-    outcome = run_command("basket prices --decimals {decimals} --groups {groups} -o chart.svg")
-    printed = read_table(outcome.stdout)
-    expect printed.rows.map(row => row.month) == month("2019-12").through(month("2026-11"))
-    for row in printed.rows {
-      expect row.figures.sum(figure => last_digits(figure, decimals))
-        == last_digits(row.headline, decimals)
-    }
-
-    picture = read_chart(read_file("chart.svg") else panic("it was saved"))
-    expect picture.bands().all(band => band.pieces.size == printed.rows.size)
-
-    last = printed.rows[printed.rows.size - 1]
-    var expected = Map<Text, F64>()
-    expected["Headline"] = number(last.headline)
-    for group, name in printed.names { expected[name] = number(last.figures[group]) }
-    expect Map.of(picture.labels(), label => (label.name.text, number(label.figure.text)))
-      == expected
-  })
-}
-
-const reference_chart: [u8] = embed "../example/two_months.svg"
-
-// This covers what reading a chart's figures back doesn't: its legend, fills and order of drawing.
-// After a change of style, save the chart again with these options, and look at it.
-test "the README's example is drawn as it was when it was last looked at" with scenarios {
-  options = "--from 2023-12 --to 2024-01 --groups 4 --decimals 1"
-  with_tool(() => {
-    write_file("basket", example_basket)
-    write_file("prices", example_prices)
-    expect run_command("basket prices {options} -o chart.svg").exit_code == 0
-    expect read_file("chart.svg") == reference_chart.utf8_lossy()
   })
 }
 
@@ -350,11 +306,11 @@ test "with --restarts, a missing cell, a bad cell and a short file are refused" 
   })
 }
 
-// Everything that a user gets from a run.
-fn table_and_chart(basket_text: Str, prices_text: Str, options: Str) -> (Text, Text?) {
-  outcome = run_with(basket_text, prices_text, "{options} -o chart.svg")
+// Everything that a user gets from a run that succeeds.
+pub fn table_and_chart(arguments: Str) -> (Text, Text) {
+  outcome = run_command("{arguments} -o chart.svg")
   expect outcome.exit_code == 0
-  (outcome.stdout, read_file("chart.svg"))
+  (outcome.stdout, read_file("chart.svg") else panic("it was saved"))
 }
 
 // An item's weights for 2023 to 2025, and its price in each month as a percentage of its price in
@@ -396,41 +352,11 @@ test "the same prices give the same table and chart, whether they run on or rest
   }
 
   with_tool(() => {
-    expect table_and_chart(weights, restarting, "--decimals 6 --restarts")
-      == table_and_chart(weights, running, "--decimals 6")
-  })
-}
-
-// Takes a file with a row for every month from a December on, in order.
-fn restated_each_year(running: Str) -> Text {
-  lines = running.lines()
-  rows = lines[1..].map(line => line.split(',').list())
-  var restarting = "{lines[0]}"
-  for at in 1..rows.size {
-    (row, december) = (rows[at], rows[(at - 1) / 12 * 12])
-    restarting.add("\n{row[0]}")
-    for column in 1..row.size {
-      restarting.add(",{100.0 * number(row[column]) / number(december[column])}")
-    }
-  }
-
-  restarting
-}
-
-test "the example's seven years are the same when its indexes restart" with scenarios {
-  options = each(
-    "",
-    "--decimals 6 --groups 25",
-    "--from 2022-03 --to 2023-07 --large 0.1",
-    "--groups 20 --small 1",
-    "--own-groups groups",
-    "--own-groups groups --decimals 6 --large 0.05",
-  )
-  (weights, running) = (example_basket.utf8_lossy(), example_prices.utf8_lossy())
-  with_tool(() => {
-    write_file("groups", example_groups)
-    expect table_and_chart(weights, restated_each_year(running), "--restarts {options}")
-      == table_and_chart(weights, running, options)
+    write_file("basket", weights)
+    write_file("running", running)
+    write_file("restarting", restarting)
+    expect table_and_chart("basket restarting --decimals 6 --restarts")
+      == table_and_chart("basket running --decimals 6")
   })
 }
 
@@ -649,59 +575,6 @@ test "the groups must be readable, and the chart never replaces them" with scena
   })
 }
 
-const example_groups: [u8] = embed "../example/groups.csv"
-
-// Teams publish the colors that the program picks too, so a later version mustn't change them.
-table Published | title: Text | color: Text {
-  food          | "Food"      | "#5aa469"
-  energy        | "Energy"    | "#e07b39"
-  goods         | "Goods"     | "#2f6497"
-  services      | "Services"  | "#8663ad"
-}
-
-fn Published.has_column(self, name: Str) -> Bool {
-  name.trim_prefix("Rest of ").cut_text(" > ").0 == @title
-}
-
-// Returns each month's figure for each of the example's own groups, in hundredths. Also expects
-// that the chart has the table's columns, and each group its usual place and color.
-fn release(options: Str, columns: Int) -> Map<time.YearMonth, List<Int>> {
-  write_file("groups", example_groups)
-  (stdout, svg) = table_and_chart(
-    example_basket.utf8_lossy(),
-    example_prices.utf8_lossy(),
-    "--own-groups groups {options}",
-  )
-  (printed, bands) = (read_table(stdout), read_chart(svg else panic("it was saved")).bands())
-  expect printed.names.size == columns and bands.map(band => band.name) == printed.names
-  expect Published.all.flat_map(group => printed.names.filter(name => group.has_column(name)))
-    == printed.names
-  for group in Published.all {
-    used = bands.filter(band => group.has_column(band.name)).map(band => band.color)
-    expect used == palette.shades(group.color, used.size)
-  }
-
-  Map.of(printed.rows, row => {
-    var sums = List.filled(Published.all.size, 0)
-    for at, name in printed.names {
-      owner = Published.all.find_where(group => group.has_column(name)) else panic("it has a group")
-      sums[owner] += last_digits(row.figures[at], 2)
-    }
-
-    expect sums.sum() == last_digits(row.headline, 2)
-    (row.month, sums)
-  })
-}
-
-test "every release gives an own group the same figures, place and color" with scenarios {
-  (options, columns) =
-    each(("", 5), ("--large 0.08", 13), ("--from 2023-12 --to 2024-01", 4), ("--from 2026-07", 5))
-  with_tool(() => {
-    whole = release("--large 5", columns: 4)
-    for when, figures in release(options, columns) { expect figures == whole[when] }
-  })
-}
-
 test "of an own group's pieces that lose the same, the first is rounded up" with scenarios {
   goods = "code,path,2024\na,A,1\nb,B,1\nc,C,1"
   indexes = "month,a,b,c\n2023-12,100,100,100\n2024-12,104,95,100"
@@ -847,34 +720,6 @@ test "small groups that would cancel stay apart, unless --large is raised" with 
   with_tool(() => {
     printed = read_table(run_with(goods, indexes, "--small 0.5 {option}").stdout)
     expect printed.names.join(" ") == headings
-  })
-}
-
-// Returns the colors of the example's bands. Also expects that the chart has the table's columns
-// and last figures.
-fn example_colors(options: Str) -> List<Text> {
-  (stdout, svg) = table_and_chart(example_basket.utf8_lossy(), example_prices.utf8_lossy(), options)
-  (printed, picture) = (read_table(stdout), read_chart(svg else panic("it was saved")))
-  expect picture.bands().map(band => band.name) == printed.names
-
-  labels = Map.of(picture.labels(), label => (label.name.text, label))
-  expect labels.size == printed.names.size + 1
-  for at, band in picture.bands() {
-    expect labels[band.name].swatch.color == band.color
-    expect number(labels[band.name].figure.text)
-      == number(printed.rows[printed.rows.size - 1].figures[at])
-  }
-
-  picture.bands().map(band => band.color)
-}
-
-test "the chart is folded too, and groups take the colors of their new places" with scenarios {
-  options = "--from 2026-01 --groups 12"
-  with_tool(() => {
-    usual = example_colors(options)
-    expect usual[11] == "#b9bec6"
-    expect example_colors("{options} --small 0.25") == usual[..7] + usual[11..]
-    expect example_colors("{options} --small 9 --large 9") == usual[..1]
   })
 }
 
