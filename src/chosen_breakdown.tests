@@ -1,6 +1,4 @@
-import ./helpers { basket_of, changes_of, month, tenth }
-import ./linking
-import ./prices
+import ./helpers { basket_file, basket_of, changes_of, month, prices_file, read_files, tenth }
 
 fn explained(tenths: List<Int>, groups: Int) -> Breakdown {
   goods = basket_of(["Toys", "Food > Bread", "Food > Milk", "Rent", "Books"])
@@ -28,17 +26,11 @@ type Goods = List<Good> where 1 <= it.size <= 10
 type Wanted = Int where 1 <= it <= 10
 
 fn from_prices(goods: [Good], settings: Settings) -> Breakdown {
-  var weights = "code,path,2024", codes = "month", before = "2023-12", after = "2024-12"
-  for item, good in goods {
-    weights.add("\n{item},Branch {good.branch} > {item},{good.weight}")
-    codes.add(",{item}")
-    before.add(",100")
-    after.add(",{100 + good.percent}")
-  }
-
-  tree = basket.parse(weights)
-  indexes = prices.parse("{codes}\n{before}\n{after}", tree.codes)
-  changes = [linking.twelve_month_change(tree, indexes, month("2024-12"))]
+  paths = List.filled_by(goods.size, item => "Branch {goods[item].branch} > {item}")
+  weights = basket_file(paths, [2024], (item, _) => "{goods[item].weight}")
+  months = [month("2023-12"), month("2024-12")]
+  indexes = prices_file(goods.size, months, (item, at) => "{[100, 100 + goods[item].percent][at]}")
+  (tree, changes) = read_files(weights, indexes, months[1..])
   explain(Evidence { basket: tree, changes, large: 100 * tenth }, settings)
 }
 

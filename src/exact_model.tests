@@ -3,12 +3,11 @@
 import ./basket { Basket, Item }
 import ./chosen_breakdown { Settings }
 import ./grouping { Evidence, Group }
-import ./helpers { month }
+import ./helpers { basket_file, month, prices_file, read_files }
 import ./linking { Change }
 import ./own_breakdown
 import ./own_groups
 import ./points { Nanopoints }
-import ./prices
 
 // An item, with its rise in 2024 and in 2025. A branch's items may be rows apart.
 data Good { parents: Parents, weight: Few, percents: [Rise; 2] }
@@ -126,26 +125,23 @@ fn Sample.expected(self, wanted: Int) -> List<Group> {
 data Writing { restarts: Bool, bases: [Base; 11], factor: Base }
 type Base = Int where 1 <= it <= 2000
 
+// An item's cell in December 2023, 2024 or 2025.
+fn Sample.index(self, writing: Writing, item: Item, years_passed: Int) -> Text {
+  (base, first, second) = (writing.bases[item], 100 + @percent(item, 0), 100 + @percent(item, 1))
+  match years_passed {
+    0 => "{base}"
+    1 => if writing.restarts { "{first}" } else { "{base * first}e-2" }
+    else => if writing.restarts { "{second}" } else { "{base * first * second}e-4" }
+  }
+}
+
 // Returns the changes in December 2024 and December 2025.
 fn Sample.read(self, writing: Writing) -> (Basket, List<Change>) {
-  var weights = "code,path,2024,2025"
-  var rows: List<Text> = ["month", "2023-12", "2024-12", "2025-12"]
-  for item in @items() {
-    weight = "{@weight(item) * writing.factor}e-3"
-    weights.add("\n{item},{@path(item).join(">")},{weight},{weight}")
-
-    (base, first, second) = (writing.bases[item], 100 + @percent(item, 0), 100 + @percent(item, 1))
-    rows[0].add(",{item}")
-    rows[1].add(",{base}")
-    rows[2].add(if writing.restarts { ",{first}" } else { ",{base * first}e-2" })
-    rows[3].add(if writing.restarts { ",{second}" } else { ",{base * first * second}e-4" })
-  }
-
-  tree = basket.parse(weights)
-  indexes = prices.parse(rows.join("\n"), tree.codes, writing.restarts)
-  decembers = [month("2024-12"), month("2025-12")]
-  changes = decembers[..].map(when => linking.twelve_month_change(tree, indexes, when))
-  (tree, changes)
+  paths = @items().map(item => @path(item).join(">"))
+  weights = basket_file(paths, [2024, 2025], (item, _) => "{@weight(item) * writing.factor}e-3")
+  decembers = [month("2023-12"), month("2024-12"), month("2025-12")]
+  indexes = prices_file(paths.size, decembers, (item, at) => @index(writing, item, at))
+  read_files(weights, indexes, decembers[1..], writing.restarts)
 }
 
 fn Sample.evidence(self, tree: Basket, changes: [Change]) -> Evidence {

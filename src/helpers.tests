@@ -1,11 +1,12 @@
 import csv
 import time { YearMonth }
-import ./basket { Basket }
+import ./basket { Basket, Item }
 import ./breakdown { Breakdown }
 import ./chosen_breakdown { Settings }
 import ./grouping { Evidence }
 import ./linking { Change }
 import ./points
+import ./prices
 
 pub const tenth = points.one_point / 10
 
@@ -13,11 +14,43 @@ pub fn month(text: Str) -> YearMonth {
   YearMonth.parse(text) else panic("a test names a real month")
 }
 
+// Each item's code is its position. `weight` takes an item, and a position in `years`.
+pub fn basket_file(paths: [Text], years: [Int], weight: fn(Item, Int) -> Text) -> Text {
+  var file = "code,path,{years.map(year => "{year}").join(",")}\n"
+  for item, path in paths {
+    cells: List<Text> = ["{item}", path]
+    csv.add_exact_row(edit file, cells + List.filled_by(years.size, at => weight(item, at)), ',')
+  }
+
+  file
+}
+
+// The codes are `basket_file`'s. `index` takes an item, and a position in `months`.
+pub fn prices_file(item_count: Int, months: [YearMonth], index: fn(Item, Int) -> Text) -> Text {
+  var file = "month,{List.filled_by(item_count, item => "{item}").join(",")}\n"
+  for at, when in months {
+    file.add("{when},{List.filled_by(item_count, item => index(item, at)).join(",")}\n")
+  }
+
+  file
+}
+
+// Reads the two files as the program does, and works out the changes in `months`.
+pub fn read_files(
+  basket_text: Str,
+  prices_text: Str,
+  months: [YearMonth],
+  restarts: Bool = false,
+) -> (Basket, List<Change>) {
+  tree = basket.parse(basket_text)
+  indexes = prices.parse(prices_text, tree.codes, restarts)
+  changes = months.map(when => linking.twelve_month_change(tree, indexes, when))
+  (tree, changes)
+}
+
 // A basket with an item for each path.
 pub fn basket_of(paths: [Text]) -> Basket {
-  var text = "code,path,2024\n"
-  for item, path in paths { csv.add_exact_row(edit text, ["{item}", path, "1"], ',') }
-  basket.parse(text)
+  basket.parse(basket_file(paths, [2024], (_, _) => "1"))
 }
 
 // Each month's change, from each item's contribution in tenths of a point.

@@ -1,8 +1,7 @@
-import ./helpers { month }
+import ./helpers { basket_file, month, prices_file, read_files }
 
 fn change_of(basket_text: Str, prices_text: Str, when: Str) -> Change {
-  goods = basket.parse(basket_text)
-  twelve_month_change(goods, prices.parse(prices_text, goods.codes), month(when))
+  read_files(basket_text, prices_text, [month(when)]).1[0]
 }
 
 const two_items = "code,path,2024,2025\na,A,50,25\nb,B,50,75"
@@ -86,17 +85,11 @@ fn linked_index(samples: [Sample], at: Int) -> F64 {
 
 // The changes from December 2023 on.
 fn changes_from(samples: [Sample]) -> List<Change> {
-  var goods = "code,path,2023,2024,2025", indexes = "month,0,1,2"
-  for item, sample in samples {
-    goods.add("\n{item},{item},{sample.weights.map(weight => "{weight}").join(",")}")
-  }
-
+  paths = List.filled_by(samples.size, item => "{item}")
+  weights = basket_file(paths, [2023, 2024, 2025], (item, at) => "{samples[item].weights[at]}")
   months = month("2022-12").through(month("2025-12"))
-  for at, when in months {
-    indexes.add("\n{when},{samples.map(s => "{s.indexes[at]}").join(",")}")
-  }
-
-  months[12..].map(when => change_of(goods, indexes, "{when}"))
+  indexes = prices_file(samples.size, months, (item, at) => "{samples[item].indexes[at]}")
+  read_files(weights, indexes, months[12..]).1
 }
 
 test "the headline is the linked index's twelve-month change" (samples: [Sample; 3]) {

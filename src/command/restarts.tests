@@ -1,6 +1,6 @@
 // Indexes that restart each year.
 import server/scenarios { CommandResult, run_command, write_file }
-import ../helpers { month }
+import ../helpers { basket_file, month, prices_file }
 import ../main { refusal, run_with, table_and_chart, with_tool }
 import ../table_reader { read_table }
 import ./months { all_years, write_late_start }
@@ -84,25 +84,18 @@ test "the same prices give the same table and chart, whether they run on or rest
   left_out: [Position?; 3],
   ending_of_2022: Percent?,
 ) with scenarios {
-  var weights = "code,path,2023,2024,2025"
-  for item, good in goods {
-    cells = List.filled_by(3, year => if left_out[year] == item { 0 } else { good.weights[year] })
-    weights.add("\n{item},Item {item},{cells.map(cell => "{cell}").join(",")}")
-  }
+  paths = List.filled_by(goods.size, item => "Item {item}")
+  weights = basket_file(paths, [2023, 2024, 2025], (item, year) => {
+    if left_out[year] == item { "0" } else { "{goods[item].weights[year]}" }
+  })
 
-  var running = "month,0,1,2", restarting = "month,0,1,2"
-  for passed, when in month("2022-12").through(month("2025-12")) {
-    running.add("\n{when},{goods.map(good => "{good.running_index(passed)}").join(",")}")
-  }
+  months = month("2022-12").through(month("2025-12"))
+  running = prices_file(goods.size, months, (item, at) => "{goods[item].running_index(at)}")
+  var restarting = prices_file(goods.size, months[1..], (item, at) => {
+    if left_out[at / 12] == item { "" } else { "{goods[item].percents[at]}" }
+  })
 
-  if ending_of_2022 is some(cell) { restarting.add("\n2022-12,{cell},{cell},{cell}") }
-  for at, when in month("2023-01").through(month("2025-12")) {
-    restarting.add("\n{when}")
-    for item, good in goods {
-      restarting.add(if left_out[at / 12] == item { "," } else { ",{good.percents[at]}" })
-    }
-  }
-
+  if ending_of_2022 is some(cell) { restarting.add("2022-12,{cell},{cell},{cell}") }
   with_tool(() => {
     write_file("basket", weights)
     write_file("running", running)
