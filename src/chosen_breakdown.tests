@@ -19,13 +19,13 @@ test "the headline is the same for any number of groups" {
 }
 
 // The numbers are few and small, so that groups often tie. A branch's items may be rows apart.
-data Good { branch: Few, weight: Few, percent: Rise }
+data BranchItem { branch: Few, weight: Few, percent: Rise }
 type Few = Int where 1 <= it <= 3
 type Rise = Int where -2 <= it <= 4
-type Goods = List<Good> where 1 <= it.size <= 10
+type BranchItems = List<BranchItem> where 1 <= it.size <= 10
 type Wanted = Int where 1 <= it <= 10
 
-fn from_prices(goods: [Good], settings: Settings) -> Breakdown {
+fn from_prices(goods: [BranchItem], settings: Settings) -> Breakdown {
   paths = List.filled_by(goods.size, item => "Branch {goods[item].branch} > {item}")
   weights = basket_file(paths, [2024], (item, _) => "{goods[item].weight}")
   months = [month("2023-12"), month("2024-12")]
@@ -35,7 +35,7 @@ fn from_prices(goods: [Good], settings: Settings) -> Breakdown {
 }
 
 // Each group's contribution is its share divided by `total_weight`, in last digits, with no error.
-fn expect_fair_rounding(goods: [Good], groups: Int, decimals: Decimals) {
+fn expect_fair_rounding(goods: [BranchItem], groups: Int, decimals: Decimals) {
   breakdown = from_prices(goods, Settings { groups, decimals })
   total_weight = goods.sum(good => Int(good.weight))
   shares = breakdown.groups.map(group => {
@@ -55,7 +55,7 @@ fn expect_fair_rounding(goods: [Good], groups: Int, decimals: Decimals) {
 }
 
 test "by exact fractions, those that lose most are rounded up, and the earlier in a tie" (
-  goods: Goods,
+  goods: BranchItems,
   groups: Wanted,
   decimals: Decimals,
 ) {
@@ -64,5 +64,9 @@ test "by exact fractions, those that lose most are rounded up, and the earlier i
 
 test "among equal items, the first ones are rounded up" {
   (count, percent, decimals) = (each(2..=10), each(-2, -1, 1, 2), each(0..=6))
-  expect_fair_rounding(List.filled(count, Good { branch: 1, weight: 1, percent }), count, decimals)
+  expect_fair_rounding(
+    List.filled(count, BranchItem { branch: 1, weight: 1, percent }),
+    count,
+    decimals,
+  )
 }

@@ -10,7 +10,7 @@ import ./own_groups
 import ./points { Nanopoints }
 
 // An item, with its rise in 2024 and in 2025. A branch's items may be rows apart.
-data Good { parents: Parents, weight: Few, percents: [Rise; 2] }
+data RoundItem { parents: Parents, weight: Few, percents: [Rise; 2] }
 type Parents = List<Bool> where it.size <= 2
 type Few = Int where 1 <= it <= 3
 type Rise = Int where -3 <= it <= 3
@@ -28,8 +28,8 @@ table Scale  | unit: Int | total: Int {
 fn Scale.limit(self, shares: Int) -> Nanopoints { shares * @unit * points.one_point / @total }
 
 // `large` is in shares.
-data Sample { goods: Goods, scale: Scale, large: Shares }
-type Goods = List<Good> where 3 <= it.size <= 10
+data Sample { goods: RoundItems, scale: Scale, large: Shares }
+type RoundItems = List<RoundItem> where 3 <= it.size <= 10
 type Shares = Int where 1 <= it <= 9
 
 fn Sample.items(self) -> Group { List.filled_by(@goods.size + 1, item => item) }
@@ -168,7 +168,7 @@ fn Sample.shown_own(self, writing: Writing) -> List<Group> {
 type Wanted = Int where 1 <= it <= 11
 
 test "by whole numbers, no group hides movements of --large, whatever the options" (
-  goods: Goods,
+  goods: RoundItems,
   scale: Scale,
   writing: Writing,
   wanted: Wanted,

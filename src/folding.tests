@@ -20,10 +20,10 @@ test "a nanopoint that was lost between a group's rows doesn't make it small" {
   expect not is_small([0, 2], [change], tenth)
 }
 
-data Good { thirtieths: i8, is_member: Bool }
+data BasketRow { thirtieths: i8, is_member: Bool }
 
 test "by exact fractions, a group at the limit isn't small, wherever its rows are" (
-  goods: [Good; 12],
+  goods: [BasketRow; 12],
 ) {
   group = List.filled_by(goods.size, item => item).filter(item => goods[item].is_member)
   change = change_of(goods.map(good => Int(good.thirtieths)))

@@ -12,12 +12,12 @@ type Node = List<Text>
 type Tenths = Int where -9 <= it <= 9
 
 // An item, with its contribution in each of two months.
-data Good { path: Node, tenths: [Tenths; 2] }
+data Leaf { path: Node, tenths: [Tenths; 2] }
 
 const large_tenths = 5
 
 fn table_of(
-  goods: [Good],
+  goods: [Leaf],
   groups: Int,
   small: Int? = none,
   decimals: points.Decimals = 1,
@@ -29,7 +29,7 @@ fn table_of(
 }
 
 // In the basket's order, with parents first.
-fn nodes_of(goods: [Good]) -> List<Node> {
+fn nodes_of(goods: [Leaf]) -> List<Node> {
   var nodes = List<Node>()
   for good in goods {
     for depth in 1..=good.path.size { nodes.push_unique(good.path[..depth]) }
@@ -38,14 +38,14 @@ fn nodes_of(goods: [Good]) -> List<Node> {
   nodes
 }
 
-fn below(node: Node, goods: [Good]) -> List<Good> {
+fn below(node: Node, goods: [Leaf]) -> List<Leaf> {
   goods.filter(good => good.path.first_items(node.size) == node)
 }
 
-fn movement(goods: [Good], month: Int) -> Int { goods.sum(good => Int(good.tenths[month])) }
+fn movement(goods: [Leaf], month: Int) -> Int { goods.sum(good => Int(good.tenths[month])) }
 
 // A name is a whole path, or else the end of just one. It may be in quotes.
-fn node_named(shown: Str, goods: [Good]) -> Node {
+fn node_named(shown: Str, goods: [Leaf]) -> Node {
   name = if shown.starts_with("\"") {
     shown[1..shown.size - 1].replace(`""`, `"`)
   } else {
@@ -73,9 +73,9 @@ fn names_in(contents: Str) -> List<Text> {
 }
 
 // `holder` is the branch that it's named after, or empty for the root.
-data Column { holder: Node, goods: List<Good> }
+data Column { holder: Node, goods: List<Leaf> }
 
-fn read_column(printed: Table, name: Str, goods: [Good]) -> Column {
+fn read_column(printed: Table, name: Str, goods: [Leaf]) -> Column {
   contents = printed.key.get(name) else {
     holder: Node = if name == "All items" { [] } else { node_named(name, goods) }
     return Column { holder, goods: below(holder, goods) }
@@ -88,7 +88,7 @@ fn read_column(printed: Table, name: Str, goods: [Good]) -> Column {
   Column { holder, goods: listed }
 }
 
-fn expect_true_table(goods: [Good], wanted: Int) {
+fn expect_true_table(goods: [Leaf], wanted: Int) {
   printed = table_of(goods, wanted)
   columns = printed.names.map(name => read_column(printed, name, goods))
   for good in goods {
@@ -116,18 +116,18 @@ fn expect_true_table(goods: [Good], wanted: Int) {
 }
 
 // For each month, how much the node's part of the group moves, and how much the rest does.
-fn sides(node: Node, group: [Good]) -> List<(Int, Int)> {
+fn sides(node: Node, group: [Leaf]) -> List<(Int, Int)> {
   List.filled_by(2, month => {
     inside = movement(below(node, group), month)
     (inside, movement(group, month) - inside)
   })
 }
 
-fn cancels(node: Node, group: [Good]) -> Bool {
+fn cancels(node: Node, group: [Leaf]) -> Bool {
   sides(node, group).any(((a, b)) => max(a, b) >= large_tenths and min(a, b) <= -large_tenths)
 }
 
-fn could_be_split_off(node: Node, group: [Good]) -> Bool {
+fn could_be_split_off(node: Node, group: [Leaf]) -> Bool {
   months = sides(node, group)
   months.any(((inside, _)) => inside != 0) and months.any(((_, rest)) => rest != 0)
 }
@@ -152,8 +152,8 @@ table Name   | text: Text {
   quoted     | `"All items"`
 }
 
-fn goods_of(steps: [Step]) -> List<Good> {
-  var goods = List<Good>()
+fn goods_of(steps: [Step]) -> List<Leaf> {
+  var goods = List<Leaf>()
   for step in steps {
     var path = step.names.map(name => name.text)
     if not goods.is_empty() {
@@ -162,7 +162,7 @@ fn goods_of(steps: [Step]) -> List<Good> {
     }
 
     // A basket is refused if an item is also a parent, so such a step is left out.
-    good = Good { path, tenths: step.tenths }
+    good = Leaf { path, tenths: step.tenths }
     if below(path, goods).is_empty() and goods.all(other => below(other.path, [good]).is_empty()) {
       goods.push(good)
     }
@@ -186,13 +186,13 @@ test "without opposite movements, there are no more groups than were asked for" 
   steps: [Step; 16],
   wanted: Wanted,
 ) {
-  rising = goods_of(steps).map(good => Good { ..good, tenths: [good.tenths[0].abs(), 0] })
+  rising = goods_of(steps).map(good => Leaf { ..good, tenths: [good.tenths[0].abs(), 0] })
   expect table_of(rising, wanted).names.size <= wanted
 }
 
 // The first item rises most, and gets a column beside the one for the others.
 fn two_columns(paths: [Text]) -> Table {
-  goods = List.filled_by(paths.size, at => Good {
+  goods = List.filled_by(paths.size, at => Leaf {
     path: paths[at].split_text(" > ").map(name => "{name}"),
     tenths: [if at == 0 { 9 } else { 1 }, 0],
   })
@@ -220,14 +220,14 @@ data Rule { group: Text, path: Node }
 data Pick { node: u8, group: Name }
 type Picks = List<Pick> where it.size <= 6
 
-fn group_of(good: Good, rules: [Rule]) -> Text {
+fn group_of(good: Leaf, rules: [Rule]) -> Text {
   covering = rules.filter(rule => not below(rule.path, [good]).is_empty())
   (covering.max_by(rule => rule.path.size) else panic("one rule covers everything")).group
 }
 
 // A file is refused if it repeats a path or leaves a group without items, so such rows are left
 // out.
-fn rules_of(picks: [Pick], others: Pick, goods: [Good]) -> List<Rule> {
+fn rules_of(picks: [Pick], others: Pick, goods: [Leaf]) -> List<Rule> {
   nodes = nodes_of(goods)
   var rules = List<Rule>()
   for pick in picks {
@@ -240,7 +240,7 @@ fn rules_of(picks: [Pick], others: Pick, goods: [Good]) -> List<Rule> {
 }
 
 // It's printed in whole points, so that most figures are rounded.
-fn own_table_of(goods: [Good], rules: [Rule]) -> Table {
+fn own_table_of(goods: [Leaf], rules: [Rule]) -> Table {
   var file = "group,path\n"
   for rule in rules {
     csv.add_exact_row(edit file, [rule.group, rule.path.join(">")], ',')
@@ -253,7 +253,7 @@ fn own_table_of(goods: [Good], rules: [Rule]) -> Table {
 }
 
 // Also expects that its line lists the fewest branches, and doesn't just repeat its name.
-fn read_listed_column(printed: Table, name: Str, goods: [Good]) -> List<Good> {
+fn read_listed_column(printed: Table, name: Str, goods: [Leaf]) -> List<Leaf> {
   expect printed.key.get(name) != name
   parts = names_in(printed.key.get(name) else name).map(part => node_named(part, goods))
   listed = parts.flat_map(part => below(part, goods))
@@ -266,13 +266,13 @@ fn read_listed_column(printed: Table, name: Str, goods: [Good]) -> List<Good> {
 }
 
 // The branch that a piece is named by, or none for the rest of the group.
-fn holder_of(piece: [Good], group: [Good]) -> Node? {
+fn holder_of(piece: [Leaf], group: [Leaf]) -> Node? {
   holders = nodes_of(piece).filter(node => below(node, piece) == piece)
   lowest = try holders.max_by(node => node.size)
   if below(lowest, group) == group { none } else { lowest }
 }
 
-fn expect_piece_name(name: Str, group_name: Str, piece: [Good], group: [Good], goods: [Good]) {
+fn expect_piece_name(name: Str, group_name: Str, piece: [Leaf], group: [Leaf], goods: [Leaf]) {
   is_plain = group_name is "Food" | "Home" | "Gas" | "Rent" | "Other"
   shown = if is_plain { "{group_name}" } else { `"` + group_name.replace(`"`, `""`) + `"` }
   if holder_of(piece, group) is some(holder) {
@@ -291,7 +291,7 @@ fn rounded_to(total: Int, tenths: [Int]) -> List<Int> {
   figures
 }
 
-fn expect_true_own_table(goods: [Good], rules: [Rule]) {
+fn expect_true_own_table(goods: [Leaf], rules: [Rule]) {
   printed = own_table_of(goods, rules)
   columns = printed.names.map(name => read_listed_column(printed, name, goods))
   expect goods.all(good => columns.sum(column => column.count(other => other == good)) == 1)
@@ -345,11 +345,11 @@ test "the same holds for own groups in a tree of many items" (
   expect_true_own_table(goods, rules_of(picks, others, goods))
 }
 
-fn hides_something(group: [Good]) -> Bool { nodes_of(group).any(node => cancels(node, group)) }
+fn hides_something(group: [Leaf]) -> Bool { nodes_of(group).any(node => cancels(node, group)) }
 
 // Judges a table with --small against the one without. It's printed in whole points, so that most
 // figures are rounded.
-fn expect_true_folded_table(goods: [Good], wanted: Int, small_tenths: Int) {
+fn expect_true_folded_table(goods: [Leaf], wanted: Int, small_tenths: Int) {
   usual = table_of(goods, wanted)
   before = Map.of(usual.names, name => (name, read_column(usual, name, goods).goods))
   foldable = usual.names.filter(name => {
@@ -389,7 +389,7 @@ fn expect_true_folded_table(goods: [Good], wanted: Int, small_tenths: Int) {
 
 // Only a catch-all follows the groups that were kept, and no small group that was left out fits in
 // it. If there's none, no two of them fit together.
-fn expect_no_more_fit(printed: Table, kept: Int, left_out: [List<Good>], goods: [Good]) {
+fn expect_no_more_fit(printed: Table, kept: Int, left_out: [List<Leaf>], goods: [Leaf]) {
   if printed.names.size == kept {
     for at, group in left_out {
       expect left_out[..at].all(other => hides_something(other + group))
@@ -421,17 +421,17 @@ test "the same holds for small groups in a tree of many items" (
   expect_true_folded_table(goods, wanted, small)
 
   // Opposite movements often block so large a fold, so it's also tried without any.
-  rising = goods.map(good => Good { ..good, tenths: [good.tenths[0].abs(), good.tenths[1].abs()] })
+  rising = goods.map(good => Leaf { ..good, tenths: [good.tenths[0].abs(), good.tenths[1].abs()] })
   expect_true_folded_table(rising, wanted, small)
 }
 
 test "folded groups are the catch-all even if one branch holds them all" {
   (milk, contents) = each((1, "Food"), (9, "Bread; Tea"))
   goods = [
-    Good { path: ["Food", "Bread"], tenths: [1, 0] },
-    Good { path: ["Food", "Milk"], tenths: [milk, 0] },
-    Good { path: ["Food", "Tea"], tenths: [1, 0] },
-    Good { path: ["Rent"], tenths: [9, 0] },
+    Leaf { path: ["Food", "Bread"], tenths: [1, 0] },
+    Leaf { path: ["Food", "Milk"], tenths: [milk, 0] },
+    Leaf { path: ["Food", "Tea"], tenths: [1, 0] },
+    Leaf { path: ["Rent"], tenths: [9, 0] },
   ]
 
   expect_true_folded_table(goods, 4, 2)

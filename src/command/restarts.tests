@@ -67,20 +67,20 @@ test "with --restarts, a December's cell ends its own year, and is no base" with
 
 // An item's weights for 2023 to 2025, and its price in each month as a percentage of its price in
 // the December before.
-data Good { weights: [Weight; 3], base: Percent, percents: [Percent; 36] }
+data PriceHistory { weights: [Weight; 3], base: Percent, percents: [Percent; 36] }
 type Weight = Int where 1 <= it <= 1000
 type Percent = Int where 20 <= it <= 500
 type Position = Int where 0 <= it <= 2
 
 // The index that runs on, `passed` months after December 2022. It's a whole number, so that both
 // kinds of file hold exactly the same prices.
-fn Good.running_index(self, passed: Int) -> Int {
+fn PriceHistory.running_index(self, passed: Int) -> Int {
   if passed == 0 { return @base * 1_000_000 }
   @running_index((passed - 1) / 12 * 12) / 100 * @percents[passed - 1]
 }
 
 test "the same prices give the same table and chart, whether they run on or restart" (
-  goods: [Good; 3],
+  goods: [PriceHistory; 3],
   left_out: [Position?; 3],
   ending_of_2022: Percent?,
 ) with scenarios {
