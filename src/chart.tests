@@ -1,4 +1,4 @@
-import ./chart_reader { Chart, Point, read_chart }
+import ./chart_reader { Chart, Piece, Point, read_chart }
 import ./chosen_breakdown { Settings }
 import ./grouping { Evidence }
 import ./helpers { basket_of, breakdown_of, changes_of, tenth }
@@ -7,33 +7,23 @@ import ./own_groups
 import ./report
 import ./table_reader { Table, number, read_table }
 
-// Reads a number from each element that starts with `opening`.
-fn numbers(picture: Str, opening: Str, attribute: Str) -> List<F64> {
-  picture.split_text(opening).list()[1..].map(element => {
-    value = element.cut_text(" {attribute}=\"").1 else panic("it has that attribute")
-    value.cut('"').0.to_float() else panic("it's a number")
-  })
-}
-
 fn is_near(a: F64, b: F64) -> Bool { (a - b).abs() < 0.05 }
 
+fn pieces_in(picture: Chart) -> List<Piece> { picture.bands().flat_map(band => band.pieces) }
+
 test "bars stack from zero to one scale, and the line is at their sum" {
-  picture = svg(breakdown_of(["A", "B", "C"], [[10, -20, 30]]))
-  [a, b, c] = numbers(picture, "<rect x", "y") else panic("there are three pieces")
-  [point, b_height, c_height] =
-    numbers(picture, "<rect x", "height") else panic("there are three pieces")
-  zero = a + point
-  expect point > 50.0 and is_near(b_height, 2.0 * point) and is_near(c_height, 3.0 * point)
-  expect is_near(b, zero) and is_near(c + c_height, a)
-  expect is_near(numbers(picture, "<circle", "cy")[0], zero - 2.0 * point)
+  picture = read_chart(svg(breakdown_of(["A", "B", "C"], [[10, -20, 30]])))
+  [a, b, c] = pieces_in(picture) else panic("there are three pieces")
+  (zero, point) = (a.bottom, a.height())
+  expect point > 50.0 and is_near(b.height(), 2.0 * point) and is_near(c.height(), 3.0 * point)
+  expect is_near(b.top, zero) and is_near(c.bottom, a.top)
+  expect is_near(picture.dots()[0].y, zero - 2.0 * point)
 }
 
 test "every bar is inside the plot" (months: [[i16; 3]; 2]) {
   figures = breakdown_of(["A", "B", "C"], months.map(month => month.map(amount => Int(amount))))
-  picture = svg(figures)
-  heights = numbers(picture, "<rect x", "height")
-  for at, y in numbers(picture, "<rect x", "y") {
-    expect F64(top) <= y <= y + heights[at] <= F64(Frame(figures).bottom)
+  for piece in pieces_in(read_chart(svg(figures))) {
+    expect F64(top) <= piece.top <= piece.bottom <= F64(Frame(figures).bottom)
   }
 }
 

@@ -4,6 +4,8 @@ import ./table_reader { number }
 pub data Point { x: F64, y: F64 }
 pub data Piece { left: F64, right: F64, top: F64, bottom: F64 }
 
+pub fn Piece.height(self) -> F64 { @bottom - @top }
+
 pub fn Piece.middle(self) -> Point {
   Point { x: (@left + @right) / 2.0, y: (@top + @bottom) / 2.0 }
 }

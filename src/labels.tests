@@ -1,8 +1,10 @@
+import ./chart
+import ./chart_reader { read_chart }
 import ./helpers { breakdown_of }
+import ./table_reader { last_digits }
 
-fn labels_of(tenths: [Int]) -> Labels {
-  figures = breakdown_of(List.filled_by(tenths.size, item => "Item {item}"), [copy tenths])
-  Labels(Frame(figures), figures)
+fn one_month(tenths: [Int]) -> Breakdown {
+  breakdown_of(List.filled_by(tenths.size, item => "Item {item}"), [copy tenths])
 }
 
 test "labels give the last month's figures, in the order of its bar" {
@@ -16,17 +18,15 @@ test "labels give the last month's figures, in the order of its bar" {
 test "a figure of zero has no sign" { expect signed(0, 1) == "0.0" }
 
 test "the plot grows to hold a crowd of labels" {
-  labels = labels_of(List.filled_by(60, item => if item == 0 { 9000 } else { 1 }))
+  figures = one_month(List.filled_by(60, item => if item == 0 { 9000 } else { 1 }))
+  labels = Labels(Frame(figures), figures)
   expect labels.labels.size == 60 and labels.labels[59].y < labels.plot.bottom
   for at in 1..60 { expect labels.labels[at].y - labels.labels[at - 1].y >= 22 }
 }
 
 test "the figures in the picture add up to its headline" (tenths: [i8; 5]) {
-  picture = labels_of(tenths.map(amount => Int(amount))).draw()
-  var figures = picture.text().split_text("class=\"figure\">").list()[1..].map(element => {
-    element.cut('<').0.replace("−", "-").replace(".", "").to_int() else panic("it's a number")
-  })
-
+  picture = read_chart(chart.svg(one_month(tenths.map(amount => Int(amount)))))
+  var figures = picture.labels().map(label => last_digits(label.figure.text.replace("−", "-"), 1))
   headline = figures.pop()
   expect headline == figures.sum() and headline == tenths.sum(amount => Int(amount))
 }
