@@ -16,16 +16,21 @@ data Leaf { path: Node, tenths: [Tenths; 2] }
 
 const large_tenths = 5
 
+// Prints the breakdown that `explain` makes of these items, and reads it back.
+fn read_back(goods: [Leaf], explain: fn(Evidence) -> Breakdown) -> Table {
+  tree = basket_of(goods.map(good => good.path.join(" > ")))
+  changes = changes_of(List.filled_by(2, month => goods.map(good => Int(good.tenths[month]))))
+  read_table(text(explain(Evidence { basket: tree, changes, large: large_tenths * tenth })))
+}
+
 fn table_of(
   goods: [Leaf],
   groups: Int,
   small: Int? = none,
   decimals: points.Decimals = 1,
 ) -> Table {
-  tree = basket_of(goods.map(good => good.path.join(" > ")))
-  changes = changes_of(List.filled_by(2, month => goods.map(good => Int(good.tenths[month]))))
-  evidence = Evidence { basket: tree, changes, large: large_tenths * tenth }
-  read_table(text(chosen_breakdown.explain(evidence, Settings { groups, decimals, small })))
+  settings = Settings { groups, decimals, small }
+  read_back(goods, evidence => chosen_breakdown.explain(evidence, settings))
 }
 
 // In the basket's order, with parents first.
@@ -246,10 +251,9 @@ fn own_table_of(goods: [Leaf], rules: [Rule]) -> Table {
     csv.add_exact_row(edit file, [rule.group, rule.path.join(">")], ',')
   }
 
-  tree = basket_of(goods.map(good => good.path.join(" > ")))
-  changes = changes_of(List.filled_by(2, month => goods.map(good => Int(good.tenths[month]))))
-  evidence = Evidence { basket: tree, changes, large: large_tenths * tenth }
-  read_table(text(own_breakdown.explain(evidence, own_groups.parse(file, tree), decimals: 0)))
+  read_back(goods, evidence => {
+    own_breakdown.explain(evidence, own_groups.parse(file, evidence.basket), decimals: 0)
+  })
 }
 
 // Also expects that its line lists the fewest branches, and doesn't just repeat its name.
@@ -281,6 +285,12 @@ fn expect_piece_name(name: Str, group_name: Str, piece: [Leaf], group: [Leaf], g
   } else {
     expect name == if piece.size == group.size { shown } else { "Rest of {shown}" }
   }
+}
+
+// In whole points, with a half away from zero.
+fn rounded_headline(goods: [Leaf], month: Int) -> Int {
+  total = movement(goods, month)
+  total.sign() * ((total.abs() + 5) / 10)
 }
 
 // Rounds tenths down to whole points, and then raises those that lost most until they meet `total`.
@@ -315,8 +325,7 @@ fn expect_true_own_table(goods: [Leaf], rules: [Rule]) {
   }
 
   for month, row in printed.rows {
-    total = movement(goods, month)
-    headline = total.sign() * ((total.abs() + 5) / 10)
+    headline = rounded_headline(goods, month)
     var expected = List<Int>()
     for at, figure in rounded_to(headline, groups.map(group => movement(group, month))) {
       expected += rounded_to(figure, pieces[at].map(piece => movement(piece, month)))
@@ -362,8 +371,7 @@ fn expect_true_folded_table(goods: [Leaf], wanted: Int, small_tenths: Int) {
   expect goods.all(good => columns.sum(column => column.count(other => other == good)) == 1)
   expect not columns.any(column => hides_something(column))
   for month, row in printed.rows {
-    total = movement(goods, month)
-    headline = total.sign() * ((total.abs() + 5) / 10)
+    headline = rounded_headline(goods, month)
     expect last_digits(row.headline, 0) == headline
     expect row.figures.map(figure => last_digits(figure, 0))
       == rounded_to(headline, columns.map(column => movement(column, month)))
