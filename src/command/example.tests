@@ -1,6 +1,6 @@
 // The seven years in example/.
 import time { YearMonth }
-import server/scenarios { read_file, write_file }
+import server/scenarios { CommandResult, read_file, run_command, write_file }
 import ../chart_reader { Chart, read_chart }
 import ../helpers { month }
 import ../main { table_and_chart, with_tool }
@@ -40,6 +40,25 @@ test "seven years add up as printed, and the saved chart has the same figures" w
     for group, name in printed.names { expected[name] = number(last.figures[group]) }
     expect Map.of(picture.labels(), label => (label.name.text, number(label.figure.text)))
       == expected
+  })
+}
+
+const readme: [u8] = embed "../../README.md"
+
+// An example is a command after a $, and the indented lines that follow it.
+test "the README's examples print what it shows" with scenarios {
+  text = readme.utf8_lossy()
+  examples = text.split_text("\n    $ tmp/main ").list()[1..]
+  expect not examples.is_empty()
+  with_example(() => {
+    write_file("tmp/main", "")
+    for shown in examples {
+      lines = shown.lines()
+      end = lines[1..].find_where(line => line != "" and not line.starts_with("    "))
+        else panic("text follows an example")
+      stdout = lines[1..=end].map(line => line.trim_prefix("    ")).join("\n")
+      expect run_command(lines[0]) == CommandResult { stdout }
+    }
   })
 }
 
