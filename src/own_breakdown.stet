@@ -47,9 +47,6 @@ pub fn explain(evidence: Evidence, own: OwnGroups, decimals: Decimals) -> Breakd
 
   step = points.last_digit(decimals)
   rows = evidence.changes.map(change => Row.new(change, wholes, step).opened(change, pieces, step))
-  prove every at, row in rows {
-    share_out(row.printed, pieces, Row.new(evidence.changes[at], wholes, step).printed)
-  }
 
   Breakdown {
     groups: side_by_side(pieces),
