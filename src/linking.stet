@@ -10,8 +10,8 @@ import ./points { Attopoints, Nanopoints }
 import ./prices { Prices }
 
 // The twelve months that end in `month`. Both lists have each item's contribution, and the top of
-// points.stet says why there are two. Code reads a list through its `sum_` function, and claims
-// through its `spec_` function.
+// points.stet says why there are two. To add up some items, code calls a list's `sum_` function,
+// and a claim its `spec_` function.
 pub data Change { month: YearMonth, for_printing: List<Nanopoints>, for_choosing: List<Attopoints> }
 
 pub fn Change.headline(self) -> Nanopoints { @for_printing.sum() }
